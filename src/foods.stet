@@ -1,0 +1,63 @@
+// The kinds of food, and what runs of them score.
+
+// A morsel is just its food, since two of a kind are alike in every way. Each name has its own
+// first letter, by which players may type it.
+pub type Food = apple | berry | corn | nut | pea | seed
+
+// Matching morsels in a row. Before the first morsel, there's no food and the length is 0.
+pub data Run { food: Food? = none, length: Int = 0 }
+
+// Returns the run that's going once this food has come out too.
+pub fn Run.after(self, food: Food) -> Run {
+  Run { food, length: if @food == food { @length + 1 } else { 1 } }
+}
+
+// How many morsels of this food a pile ends with.
+pub spec fn streak(pile: [Food], food: Food) -> Int {
+  claim 0 <= result <= pile.size
+
+  if pile.last() == food { streak(pile[..pile.size - 1], food) + 1 } else { 0 }
+}
+
+pub spec fn ends_with_run(pile: [Food], run: Run) -> Bool {
+  every food: Food {
+    streak(pile, food) == if run.food == food { run.length } else { 0 }
+  }
+}
+
+// The scoring rule: each morsel is worth its place in its run, so runs score 1, 3, 6, 10 and so on.
+pub spec fn worth(pile: [Food]) -> Int {
+  last = pile.last() else return 0
+  worth(pile[..pile.size - 1]) + streak(pile, last)
+}
+
+pub fn last_run(pile: [Food]) -> Run {
+  claim ends_with_run(pile, result)
+
+  var run = Run {}
+  for at, food in pile {
+    invariant ends_with_run(pile[..at], run)
+
+    run = run.after(food)
+  }
+
+  run
+}
+
+// Scores morsels in the order that they came out.
+pub fn score(pile: [Food]) -> Int {
+  claim result == worth(pile)
+
+  // No morsel that's brought home goes unrewarded.
+  claim result >= pile.size
+
+  var run = Run {}, points = 0
+  for at, food in pile {
+    invariant ends_with_run(pile[..at], run) and points == worth(pile[..at]) and points >= at
+
+    run = run.after(food)
+    points += run.length
+  }
+
+  points
+}

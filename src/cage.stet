@@ -1,0 +1,85 @@
+// Where every morsel is. Only this module can move one, and it knows nothing of whose turn it is.
+import ./cheeks { Cheeks, Side }
+import ./foods { Food, score, worth }
+import ./unloading { piled }
+
+// A hamster's position in the cage's list.
+pub type Seat = Size
+
+// A burrow has one pile for each trip, in the order that the morsels came out.
+pub data Hamster { cheeks: Cheeks, burrow: List<List<Food>> }
+
+pub fn Hamster.points(self) -> Int { @burrow.sum(pile => score(pile)) }
+
+pub type Cage { pub readonly dishes: List<List<Food>>, pub readonly hamsters: List<Hamster> }
+  // No morsel is ever lost, copied or changed into another food.
+  claim every method {
+    every food: Food { @count(food) == (old self).count(food) }
+  }
+
+// Counts a food in all dishes, cheeks and burrows.
+pub spec fn Cage.count(self, food: Food) -> Int {
+  count_in(@dishes, food)
+    + @hamsters.sum(hamster => hamster.cheeks.count(food) + count_in(hamster.burrow, food))
+}
+
+pub spec fn count_in(heaps: [List<Food>], food: Food) -> Int {
+  heaps.sum(heap => heap.count_of(food))
+}
+
+pub fn Cage.new(take dishes: List<List<Food>>, hamsters: Size, trips: Size) -> Cage {
+  claim every food: Food { result.count(food) == count_in(old dishes, food) }
+
+  hungry = Hamster { cheeks: Cheeks(), burrow: List.filled(trips, List<Food>()) }
+  Cage { dishes, hamsters: List.filled(hamsters, hungry) }
+}
+
+// Moves a morsel from a dish to a cheek.
+pub fn Cage.tuck(edit self, seat: Seat, side: Side, dish: Size, food: Food) {
+  require dish < @dishes.size and @dishes[dish].has(food)
+  claim @hamsters[seat].cheeks.extends((old self).hamsters[seat].cheeks, side, food)
+
+  at = @dishes[dish].find(food) else panic("the dish has this food")
+  @hamsters[seat].cheeks.push(side, @dishes[dish].remove(at))
+}
+
+// Moves a cheek's outermost morsel to a dish.
+pub fn Cage.spill(edit self, seat: Seat, side: Side, dish: Size) -> Food {
+  claim (old self).hamsters[seat].cheeks.extends(@hamsters[seat].cheeks, side, result)
+  claim @dishes[dish] == (old self).dishes[dish] + [result]
+
+  food = @hamsters[seat].cheeks.pop(side)
+  @dishes[dish].push(food)
+  food
+}
+
+// Moves a cheek's outermost morsel to the hamster's own burrow.
+pub fn Cage.unload(edit self, seat: Seat, side: Side, trip: Size) -> Food {
+  claim (old self).hamsters[seat].cheeks.extends(@hamsters[seat].cheeks, side, result)
+  claim @hamsters[seat].burrow[trip] == (old self).hamsters[seat].burrow[trip] + [result]
+
+  edit hamster = @hamsters[seat]
+  food = hamster.cheeks.pop(side)
+  hamster.burrow[trip].push(food)
+  food
+}
+
+// True if `after` has emptied its cheeks, and `before` had no way to score more on this trip.
+pub spec fn unloaded_best(before: Hamster, after: Hamster, trip: Size) -> Bool {
+  trip < before.burrow.size
+    and trip < after.burrow.size
+    and after.cheeks.left.size == 0
+    and after.cheeks.right.size == 0
+    and every order: [Side] {
+      worth(piled(before.burrow[trip], before.cheeks.left, before.cheeks.right, order))
+        <= worth(after.burrow[trip])
+    }
+}
+
+// Empties both cheeks into the burrow for the highest score, and returns the order that it used.
+pub fn Cage.unload_best(edit self, seat: Seat, trip: Size) -> List<Side> {
+  claim unloaded_best((old self).hamsters[seat], @hamsters[seat], trip)
+
+  edit hamster = @hamsters[seat]
+  unloading.unload_best(edit hamster.cheeks, edit hamster.burrow[trip])
+}

@@ -1,0 +1,141 @@
+// The rules of play: whose turn it is, what they may do, and what comes of it.
+import random { Rng }
+import ./cage { Cage, Hamster, Seat, unloaded_best }
+import ./cheeks { Side }
+import ./foods { Food }
+
+pub const dishes_per_trip = 6
+pub const picks_per_dish = 2  // for each hamster
+
+pub type HamsterCount = Int where 2 <= it <= 4
+pub type TripCount = Int where 1 <= it <= 9
+
+// A dish is named by its position in the cage's list.
+pub type Task = pick(dish: Size) | unload
+pub data Turn { seat: Seat, task: Task }
+
+pub type Move = tuck(Food, Side) | go_home | unload(Side) | unload_best
+
+// What everyone at the dish can see happening.
+pub type Event =
+  | picked(Seat, Food, Side)
+  | went_home(Seat)
+  | unloaded(Seat, List<Side>)
+  | trip_ended(trip: Size)
+
+pub type Refusal = game_over | not_now(Task) | not_offered(Food) | empty_cheek(Side)
+
+pub type Game {
+  pub readonly cage: Cage,
+  pub readonly trips: TripCount,
+  pub readonly trip: Size = 0,
+  pub readonly gone_home: List<Seat> = [],
+  turns: List<Turn>,  // what's left of this trip, starting with the current turn
+  die: Rng,
+}
+
+pub fn Game.new(hamsters: HamsterCount, trips: TripCount, seed: Int) -> Game {
+  var rng = random.new(seed), dishes = List<List<Food>>()
+  for _ in 0..trips { dishes.append(deal_trip(hamsters, edit rng)) }
+
+  Game { cage: Cage(dishes, hamsters, trips), trips, turns: turns_of_trip(hamsters, 0), die: rng }
+}
+
+// Each dish has a morsel to spare, so that even the last picker has a choice.
+fn deal_trip(hamsters: HamsterCount, edit rng: Rng) -> List<List<Food>> {
+  dish_size = hamsters * picks_per_dish + 1
+  var morsels = List.filled_by(dishes_per_trip * dish_size, at => Food.all[at % Food.all.size])
+  rng.shuffle(edit morsels)
+  morsels.chunks(dish_size).map(dish => copy dish)
+}
+
+// The first pick moves on by one seat with each dish.
+fn turns_of_trip(hamsters: Size, trip: Size) -> List<Turn> {
+  var turns = List<Turn>()
+  for dish in trip * dishes_per_trip..(trip + 1) * dishes_per_trip {
+    for pick in 0..hamsters * picks_per_dish {
+      turns.push(Turn { seat: (dish + pick) % hamsters, task: :pick(dish) })
+    }
+  }
+
+  for seat in 0..hamsters { turns.push(Turn { seat, task: :unload }) }
+
+  turns
+}
+
+// Returns none once the game is over.
+pub fn Game.turn(self) -> Turn? { @turns.first() }
+
+// Returns the seats with the most points.
+pub fn Game.leaders(self) -> List<Seat> {
+  points = @cage.hamsters.map(hamster => hamster.points())
+  var leaders = List<Seat>()
+  for seat, total in points {
+    if total == points.max() { leaders.push(seat) }
+  }
+
+  leaders
+}
+
+// Makes a move for the hamster whose turn it is.
+pub fn Game.play(edit self, move: Move) -> List<Event> {
+  claim every food: Food { @cage.count(food) == (old @cage).count(food) }
+  claim if fails { identical(self, old self) }
+  claim if move is :unload_best and (old self).turn() is some(Turn { seat, task: :unload }) {
+    succeeds and unloaded_best((old @cage).hamsters[seat], @cage.hamsters[seat], old @trip)
+  }
+
+  Turn { seat, task } = @turn() else fail Refusal.game_over
+  var events: List<Event> = match (task, move) {
+    (:pick(dish), :tuck(food, side)) => @pick(seat, dish, food, side)
+    (:pick(_), :go_home) => [@go_home(seat)]
+    (:unload, :unload(side)) => [@unload(seat, side)]
+    (:unload, :unload_best) => [:unloaded(seat, @cage.unload_best(seat, @trip))]
+    else => fail Refusal.not_now(task)
+  }
+
+  while @turn() is some(next) and @has_nothing_to_do(next) { @end_turn() }
+
+  if @turns.is_empty() { events.push(@end_trip()) }
+  events
+}
+
+fn Game.pick(edit self, seat: Seat, dish: Size, food: Food, side: Side) -> List<Event> {
+  if not @cage.dishes[dish].has(food) { fail Refusal.not_offered(food) }
+
+  @cage.tuck(seat, side, dish, food)
+  @end_turn()
+  [:picked(seat, food, side)]
+}
+
+fn Game.go_home(edit self, seat: Seat) -> Event {
+  @gone_home.push(seat)
+  :went_home(seat)
+}
+
+fn Game.unload(edit self, seat: Seat, side: Side) -> Event {
+  if @cage.hamsters[seat].cheeks.on(side).is_empty() { fail Refusal.empty_cheek(side) }
+
+  _ = @cage.unload(seat, side, @trip)
+  :unloaded(seat, [side])
+}
+
+fn Game.has_nothing_to_do(self, turn: Turn) -> Bool {
+  match turn.task {
+    :pick(_) => @gone_home.has(turn.seat)
+    :unload => @cage.hamsters[turn.seat].cheeks.size() == 0
+  }
+}
+
+fn Game.end_turn(edit self) { _ = @turns.remove(0) }
+
+fn Game.end_trip(edit self) -> Event {
+  ended = @trip
+  if @trip + 1 < @trips {
+    @trip += 1
+    @gone_home.clear()
+    @turns = turns_of_trip(@cage.hamsters.size, @trip)
+  }
+
+  :trip_ended(ended)
+}

@@ -1,0 +1,63 @@
+import ./cheeks { Cheeks }
+
+// A game in which every dish has plenty of corn and peas, and nothing else.
+fn simple_game(hamsters: HamsterCount = 2, trips: TripCount = 1, seed: Int = 1) -> Game {
+  dish = List.filled(8, Food.corn) + List.filled(8, Food.pea)
+  dishes = List.filled(trips * dishes_per_trip, dish)
+  Game { ..Game(hamsters, trips, seed), cage: Cage(dishes, hamsters, trips) }
+}
+
+fn Game.play_all(edit self, moves: [Move]) {
+  for move in moves { _ = @play(move) }
+}
+
+test "each trip serves the same amount of every food" (hamsters: HamsterCount, seed: Int) {
+  dishes = Game(hamsters, 2, seed).cage.dishes
+  expect dishes.size == 12 and dishes.all(dish => dish.size == 2 * hamsters + 1)
+  for trip in dishes.chunks(6) {
+    for food in Food.all {
+      expect trip.sum(dish => dish.count(morsel => morsel == food)) == 2 * hamsters + 1
+    }
+  }
+}
+
+test "everyone picks twice from a dish, and the first pick moves on" {
+  turns = simple_game(3).turns
+  expect turns[..12].map(turn => turn.seat) == [0, 1, 2, 0, 1, 2, 1, 2, 0, 1, 2, 0]
+  expect turns[5].task == :pick(0) and turns[6].task == :pick(1)
+}
+
+test "a hamster who has gone home picks no more until the next trip" {
+  var game = simple_game(trips: 2)
+  game.play_all([:go_home, :tuck(:corn, :left), :tuck(:corn, :right), :tuck(:pea, :left), :go_home])
+  expect game.cage.hamsters[1].cheeks == Cheeks([:corn, :pea], [:corn])
+  expect game.play(:unload_best) == [:unloaded(1, [:left, :left, :right]), :trip_ended(0)]
+  expect game.turn() == Turn { seat: 0, task: :pick(6) }
+  expect game.leaders() == [1]
+}
+
+test "automatic unloading carries on a run that was started by hand" {
+  var game = simple_game()
+  game.play_all([:go_home, :tuck(:pea, :left), :tuck(:corn, :right), :tuck(:corn, :right)])
+  game.play_all([:go_home, :unload(:right), :unload_best])
+  expect game.cage.hamsters[1].burrow == [[:corn, :corn, :pea]]
+  expect game.turn() is none
+}
+
+test "moves against the rules are refused" {
+  var game = simple_game()
+  expect game.play(:tuck(:nut, :left)) fails :not_offered(:nut)
+  expect game.play(:unload_best) fails :not_now(:pick(0))
+  game.play_all([:tuck(:pea, :left), :go_home, :go_home])
+  expect game.play(:unload(:right)) fails :empty_cheek(:right)
+  expect game.play(:tuck(:pea, :left)) fails :not_now(:unload)
+  game.play_all([:unload(:left)])
+  expect game.play(:go_home) fails :game_over
+}
+
+test "a tie has several leaders" {
+  var game = simple_game()
+  game.play_all([:go_home, :go_home])
+  expect game.turn() is none
+  expect game.leaders() == [0, 1]
+}

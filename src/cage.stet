@@ -34,9 +34,8 @@ pub fn Cage.new(take dishes: List<List<Food>>, hamsters: Size, trips: Size) -> C
   Cage { dishes, hamsters: List.filled(hamsters, hungry) }
 }
 
-// Moves a morsel from a dish to a cheek.
+// Moves a morsel to a cheek, from a dish that has to hold one of that food.
 pub fn Cage.tuck(edit self, seat: Seat, side: Side, dish: Size, food: Food) {
-  require dish < @dishes.size and @dishes[dish].has(food)
   claim @hamsters[seat].cheeks.extends((old self).hamsters[seat].cheeks, side, food)
 
   at = @dishes[dish].find(food) else panic("the dish has this food")
@@ -45,6 +44,10 @@ pub fn Cage.tuck(edit self, seat: Seat, side: Side, dish: Size, food: Food) {
 
 // Moves a cheek's outermost morsel to a dish.
 pub fn Cage.spill(edit self, seat: Seat, side: Side, dish: Size) -> Food {
+  require seat < @hamsters.size
+
+  // Cheeks that are neither lopsided nor overfull never spill.
+  proved require not @hamsters[seat].cheeks.are_comfortable()
   claim (old self).hamsters[seat].cheeks.extends(@hamsters[seat].cheeks, side, result)
   claim @dishes[dish] == (old self).dishes[dish] + [result]
 

@@ -6,19 +6,23 @@ import ./foods { Food }
 
 pub const dishes_per_trip = 6
 pub const picks_per_dish = 2  // for each hamster
+pub const die_faces = 6
 
 pub type HamsterCount = Int where 2 <= it <= 4
 pub type TripCount = Int where 1 <= it <= 9
 
 // A dish is named by its position in the cage's list.
-pub type Task = pick(dish: Size) | unload
+pub type Task = pick(dish: Size) | grab(dish: Size) | unload
 pub data Turn { seat: Seat, task: Task }
 
-pub type Move = tuck(Food, Side) | go_home | unload(Side) | unload_best
+pub type Move = tuck(Food, Side) | go_home | pass | unload(Side) | unload_best
 
 // What everyone at the dish can see happening.
 pub type Event =
   | picked(Seat, Food, Side)
+  | rolled(Seat, roll: Int, strain: Int)
+  | spilled(Seat, Food, Side)
+  | grabbed(Seat, Food, Side)
   | went_home(Seat)
   | unloaded(Seat, List<Side>)
   | trip_ended(trip: Size)
@@ -30,6 +34,7 @@ pub type Game {
   pub readonly trips: TripCount,
   pub readonly trip: Size = 0,
   pub readonly gone_home: List<Seat> = [],
+  pub readonly spilled: List<Food> = [],  // the morsels in the dish that a grab may take
   turns: List<Turn>,  // what's left of this trip, starting with the current turn
   die: Rng,
 }
@@ -89,6 +94,11 @@ pub fn Game.play(edit self, move: Move) -> List<Event> {
   var events: List<Event> = match (task, move) {
     (:pick(dish), :tuck(food, side)) => @pick(seat, dish, food, side)
     (:pick(_), :go_home) => [@go_home(seat)]
+    (:grab(dish), :tuck(food, side)) => [@grab(seat, dish, food, side)]
+    (:grab(_), :pass) => {
+      @end_turn()
+      []
+    }
     (:unload, :unload(side)) => [@unload(seat, side)]
     (:unload, :unload_best) => [:unloaded(seat, @cage.unload_best(seat, @trip))]
     else => fail Refusal.not_now(task)
@@ -105,7 +115,47 @@ fn Game.pick(edit self, seat: Seat, dish: Size, food: Food, side: Side) -> List<
 
   @cage.tuck(seat, side, dish, food)
   @end_turn()
-  [:picked(seat, food, side)]
+  [Event.picked(seat, food, side)] + @risk_spill(seat, dish)
+}
+
+fn Game.risk_spill(edit self, seat: Seat, dish: Size) -> List<Event> {
+  claim if (old @cage).hamsters[seat].cheeks.are_comfortable() { identical(self, old self) }
+
+  strain = @cage.hamsters[seat].cheeks.strain()
+  if strain == 0 { return [] }
+
+  roll = @die.between(1, die_faces)
+  var events: List<Event> = [:rolled(seat, roll, strain)]
+  if roll <= strain { events.append(@spill(seat, dish)) }
+  events
+}
+
+// Drops morsels until the cheeks are comfortable, and gives each rival a turn to grab one.
+fn Game.spill(edit self, seat: Seat, dish: Size) -> List<Event> {
+  claim @cage.hamsters[seat].cheeks.are_comfortable()
+
+  var events = List<Event>()
+  @spilled.clear()
+  while @cage.hamsters[seat].cheeks.strain() > 0 {
+    side = @cage.hamsters[seat].cheeks.fuller_side()
+    food = @cage.spill(seat, side, dish)
+    @spilled.push(food)
+    events.push(:spilled(seat, food, side))
+  }
+
+  hamsters = @cage.hamsters.size
+  for distance in 1..hamsters {
+    @turns.insert(distance - 1, Turn { seat: (seat + distance) % hamsters, task: :grab(dish) })
+  }
+
+  events
+}
+
+fn Game.grab(edit self, seat: Seat, dish: Size, food: Food, side: Side) -> Event {
+  at = @spilled.find(food) else fail Refusal.not_offered(food)
+  @cage.tuck(seat, side, dish, @spilled.remove(at))
+  @end_turn()
+  :grabbed(seat, food, side)
 }
 
 fn Game.go_home(edit self, seat: Seat) -> Event {
@@ -123,6 +173,7 @@ fn Game.unload(edit self, seat: Seat, side: Side) -> Event {
 fn Game.has_nothing_to_do(self, turn: Turn) -> Bool {
   match turn.task {
     :pick(_) => @gone_home.has(turn.seat)
+    :grab(_) => @gone_home.has(turn.seat) or @spilled.is_empty()
     :unload => @cage.hamsters[turn.seat].cheeks.size() == 0
   }
 }

@@ -61,3 +61,84 @@ test "a tie has several leaders" {
   expect game.turn() is none
   expect game.leaders() == [0, 1]
 }
+
+fn Game.load_die(edit self, roll: Int) {
+  loop {
+    var peek = copy @die
+    if peek.between(1, 6) == roll { return }
+    @die = peek
+  }
+}
+
+// Seat 0 is about to pick, with three morsels in its left cheek and none in its right.
+fn lopsided_game() -> Game {
+  var game = simple_game(4)
+  for food in [Food.corn, :corn, :pea] { game.cage.tuck(0, :left, 0, food) }
+  game
+}
+
+test "a roll that's no more than the strain spills from the outside in" {
+  var game = lopsided_game()
+  roll = each(1..7)
+  game.load_die(roll)
+  events = game.play(:tuck(:corn, :left))
+  expect events[..2] == [:picked(0, :corn, :left), :rolled(0, roll, 2)]
+  if roll <= 2 {
+    expect events[2..] == [:spilled(0, :corn, :left), :spilled(0, :pea, :left)]
+    expect game.cage.hamsters[0].cheeks == Cheeks([:corn, :corn])
+  } else {
+    expect events.size == 2 and game.turn() == Turn { seat: 1, task: :pick(0) }
+  }
+}
+
+test "rivals grab in turn until the spill is gone, and it costs them no pick" {
+  var game = lopsided_game()
+  game.load_die(1)
+  game.play_all([:tuck(:corn, :left)])
+  expect game.play(:tuck(:pea, :right)) == [:grabbed(1, :pea, :right)]
+  expect game.play(:tuck(:pea, :right)) fails :not_offered(:pea)
+  expect game.play(:tuck(:corn, :left)) == [:grabbed(2, :corn, :left)]
+  expect game.turn() == Turn { seat: 1, task: :pick(0) }
+}
+
+test "nobody grabs from home, and what isn't grabbed stays in the dish" {
+  var game = lopsided_game()
+  game.gone_home.push(1)
+  game.load_die(1)
+  game.play_all([:tuck(:corn, :left)])
+  expect game.turn() == Turn { seat: 2, task: :grab(0) }
+  game.play_all([:pass, :pass])
+  expect game.turn() == Turn { seat: 2, task: :pick(0) }
+  expect game.cage.dishes[0].size == 14
+}
+
+// Any move at all, though seldom one that cuts a trip short.
+fn wild_move(edit rng: Rng) -> Move {
+  side = Side.all[rng.below(2)]
+  match rng.below(40) {
+    0 => :go_home
+    1..=2 => :pass
+    3..=4 => :unload_best
+    5..=14 => :unload(side)
+    else => :tuck(Food.all[rng.below(6)], side)
+  }
+}
+
+test "a game of wild moves ends, with every morsel in a dish or a burrow" (
+  hamsters: HamsterCount,
+  seed: Int,
+) {
+  var game = Game(hamsters, 2, seed), rng = random.stream(seed, 1), moves = 0
+  while game.turn() is not none {
+    _ = game.play(wild_move(edit rng)) catch _ { continue }
+    moves += 1
+
+    // Each pick allows at most one grab by each rival, and each of those one unloading.
+    expect moves <= (2 * 12 * hamsters) * hamsters * 2
+  }
+
+  heaps = game.cage.dishes + game.cage.hamsters.flat_map(hamster => hamster.burrow)
+  for food in Food.all {
+    expect heaps.sum(heap => heap.count(morsel => morsel == food)) == 2 * (2 * hamsters + 1)
+  }
+}

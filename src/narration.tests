@@ -1,0 +1,36 @@
+import ./game { Move }
+
+test "runs are written in the order that they came" {
+  expect runs([:corn, :corn, :pea, :corn]) == "corn x2, pea, corn"
+  expect runs([]) == "nothing"
+}
+
+test "a short game is told from the first pick to the verdict" {
+  var game = Game(2, 1, seed: 1), lines = List<Text>()
+  expect verdict(game) == "Pip and Mabel share the win."
+
+  food = game.cage.dishes[0][0]
+  moves: List<Move> = [:tuck(food, :right), :go_home, :go_home, :unload_best]
+  for move in moves {
+    for event in game.play(move) { lines.push(tell(event, game)) }
+  }
+
+  expect lines.join("\n") == """
+    Pip tucks the {food.name} in on the right.
+    Mabel scurries home.
+    Pip scurries home.
+    Pip unloads: R
+
+    === Scores after trip 1 ===
+             total  trip
+      Pip        1    +1  {food.name}
+      Mabel      0    +0  nothing
+    """
+  expect verdict(game).starts_with("Pip wins")
+}
+
+test "a roll that equals the strain is told as a spill" {
+  game = Game(2, 1, seed: 1)
+  expect tell(:rolled(0, 2, 2), game).ends_with("Splutter!")
+  expect tell(:rolled(0, 3, 2), game).ends_with("They hold.")
+}

@@ -1,7 +1,7 @@
 // The rules of play: whose turn it is, what they may do, and what comes of it.
 import random { Rng }
 import ./cage { Cage, Hamster, Seat, unloaded_best }
-import ./cheeks { Side }
+import ./cheeks { Cheeks, Side }
 import ./foods { Food }
 
 pub const dishes_per_trip = 6
@@ -70,6 +70,14 @@ fn turns_of_trip(hamsters: Size, trip: Size) -> List<Turn> {
 
 // Returns none once the game is over.
 pub fn Game.turn(self) -> Turn? { @turns.first() }
+
+// Returns the one dish that's on show besides this one, or none if this is the trip's last.
+pub fn Game.dish_after(self, dish: Size) -> [Food]? {
+  if (dish + 1) % dishes_per_trip == 0 { none } else { @cage.dishes[dish + 1] }
+}
+
+// Counts the faces of the die on which these cheeks would spill.
+pub fn spilling_rolls(cheeks: Cheeks) -> Int { min(cheeks.strain(), die_faces) }
 
 // Returns the seats with the most points.
 pub fn Game.leaders(self) -> List<Seat> {

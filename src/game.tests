@@ -1,5 +1,3 @@
-import ./cheeks { Cheeks }
-
 // A game in which every dish has plenty of corn and peas, and nothing else.
 fn simple_game(hamsters: HamsterCount = 2, trips: TripCount = 1, seed: Int = 1) -> Game {
   dish = List.filled(8, Food.corn) + List.filled(8, Food.pea)

@@ -1,0 +1,31 @@
+// Each pick takes the first morsel in the dish, and tucks it in on the next of these sides.
+fn board_after(sides: [Side], open_cheeks: Bool = false) -> Text {
+  var game = Game(2, 1, seed: 1)
+  for side in sides {
+    some(Turn { task: :pick(dish), .. }) = game.turn() else panic("expected a pick")
+    _ = game.play(:tuck(game.cage.dishes[dish][0], side))
+  }
+
+  draw(game, game.turn() else panic("expected a turn"), open_cheeks)
+}
+
+test "a player sees their own cheeks, and only a rival's outermost morsels" {
+  expect board_after([:left, :right, :left, :right]) == """
+
+      Pip   (? seed =^.^= )
+      Mabel       ( =^.^= berry apple)
+
+      Dish: apple, corn, pea x3
+      Next: apple x2, berry, seed x2
+      Spill risk: left safe, right 1 in 6
+    """
+}
+
+test "open cheeks hide nothing" {
+  expect not board_after([:left, :right, :left, :right], open_cheeks: true).contains("?")
+}
+
+test "the next trip's first dish isn't on show" {
+  expect draw(Game(2, 2, seed: 1), Turn { seat: 0, task: :pick(5) }, false)
+    .contains("Next: the burrow")
+}

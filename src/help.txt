@@ -1,0 +1,17 @@
+Fill your cheeks, carry the food home, and unload it in runs that match.
+
+PICK    A trip has six dishes, and everyone picks twice from each. Tuck each
+        morsel into your left or right cheek, or go home early with your haul.
+SPILL   Each morsel past four in a cheek is 1 strain. So is each morsel past a
+        difference of two between your cheeks. After a pick, a die roll that's
+        no more than your strain makes you spill, until no strain is left.
+GRAB    Each rival who hasn't gone home may grab one spilled morsel, with no
+        roll. The rest stay in the dish.
+UNLOAD  Take from either cheek, but only the morsel beside your mouth:
+            (corn pea =^.^= pea corn corn)
+        Here left, right, right, right, left gives pea x2 and then corn x3.
+SCORE   Runs of 1, 2, 3, 4, 5... score 1, 3, 6, 10, 15... Most points wins.
+
+  corn left, cl      pick or grab a morsel      home   stop for this trip
+  left, right, l, r  unload one morsel          pass   leave a spill alone
+  auto               unload for the best score  help, quit

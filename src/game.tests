@@ -1,3 +1,5 @@
+import ./wild { wild_move }
+
 // A game in which every dish has plenty of corn and peas, and nothing else.
 fn simple_game(hamsters: HamsterCount = 2, trips: TripCount = 1, seed: Int = 1) -> Game {
   dish = List.filled(8, Food.corn) + List.filled(8, Food.pea)
@@ -108,18 +110,6 @@ test "nobody grabs from home, and what isn't grabbed stays in the dish" {
   game.play_all([:pass, :pass])
   expect game.turn() == Turn { seat: 2, task: :pick(0) }
   expect game.cage.dishes[0].size == 14
-}
-
-// Any move at all, though seldom one that cuts a trip short.
-fn wild_move(edit rng: Rng) -> Move {
-  side = Side.all[rng.below(2)]
-  match rng.below(40) {
-    0 => :go_home
-    1..=2 => :pass
-    3..=4 => :unload_best
-    5..=14 => :unload(side)
-    else => :tuck(Food.all[rng.below(6)], side)
-  }
 }
 
 test "a game of wild moves ends, with every morsel in a dish or a burrow" (

@@ -82,9 +82,7 @@ table face(is_home: Bool, strain: Int) -> Str {
 
 fn risks(cheeks: Cheeks) -> Text {
   odds = Side.all.map(side => {
-    var fuller = copy cheeks
-    fuller.push(side, :seed)  // Every food strains a cheek alike.
-    chances = spilling_rolls(fuller)
+    chances = spilling_rolls(cheeks.with_morsel(side, :seed))  // Every food strains a cheek alike.
     if chances == 0 { "{side.name} safe" } else { "{side.name} {chances} in {die_faces}" }
   })
 

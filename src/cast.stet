@@ -1,10 +1,14 @@
-// Who sits in each seat.
+// Who sits in each seat, and how they play when the computer plays them.
 
-pub data Character { name: Text }
+pub data Character {
+  name: Text,
+  spite: F64,    // what a point that's denied to a rival is worth, against one of their own
+  caution: F64,  // how much more a spilled point hurts than a new one pleases
+}
 
 pub const cast: List<Character> = [
-  Character { name: "Pip" },
-  Character { name: "Mabel" },
-  Character { name: "Gus" },
-  Character { name: "Tilly" },
+  Character { name: "Pip", spite: 0.6, caution: 1.0 },
+  Character { name: "Mabel", spite: 1.0, caution: 1.0 },
+  Character { name: "Gus", spite: 0.5, caution: 0.4 },
+  Character { name: "Tilly", spite: 0.6, caution: 1.6 },
 ]

@@ -53,6 +53,13 @@ pub fn Cheeks.push(edit self, side: Side, food: Food) {
   }
 }
 
+// Returns these cheeks as they would be with one more morsel.
+pub fn Cheeks.with_morsel(self, side: Side, food: Food) -> Cheeks {
+  var fuller = copy self
+  fuller.push(side, food)
+  fuller
+}
+
 pub fn Cheeks.pop(edit self, side: Side) -> Food {
   require not @on(side).is_empty()
   claim (old self).extends(self, side, result)

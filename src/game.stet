@@ -71,6 +71,13 @@ fn turns_of_trip(hamsters: Size, trip: Size) -> List<Turn> {
 // Returns none once the game is over.
 pub fn Game.turn(self) -> Turn? { @turns.first() }
 
+// Returns the turns of this trip that will follow the current one, as things stand.
+pub fn Game.later_turns(self) -> List<Turn> {
+  require @turn() is not none
+
+  @turns[1..].filter(turn => not @has_nothing_to_do(turn))
+}
+
 // Returns the one dish that's on show besides this one, or none if this is the trip's last.
 pub fn Game.dish_after(self, dish: Size) -> [Food]? {
   if (dish + 1) % dishes_per_trip == 0 { none } else { @cage.dishes[dish + 1] }

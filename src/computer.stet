@@ -1,0 +1,149 @@
+// How a computer hamster chooses its move.
+import ./cage { Seat }
+import ./cast { Character, cast }
+import ./cheeks { Cheeks, Side, comfortable_size }
+import ./foods { Food }
+import ./game { Game, Move, Turn, die_faces, spilling_rolls }
+import ./memory { Memory }
+import ./unloading { best_score }
+
+// Rough odds of getting a food later on: for any food, and for each of it in sight, up to two.
+const odds_unseen = 0.1
+const odds_in_sight = 0.25
+
+// Roughly what a later pick would score, if a grab didn't take up its room.
+const worth_of_room = 1.5
+
+// `thwarted` is the rival for whose sake the hamster passed over the food that it liked best.
+pub data Decision { move: Move, thwarted: Seat? = none }
+
+// All that a choice may depend on, besides memory. It leaves out the die and the later dishes.
+data Sight {
+  seat: Seat,
+  is_grab: Bool = false,
+  offered: List<Food>,
+  next_dish: List<Food> = [],
+  waiting: List<Seat> = [],  // a seat for each turn that's still to come at what's offered
+  picks_left: Size = 0,      // for this hamster, after this turn
+}
+
+// The prospect is in points for the hamster itself, and the harm in points that the victim loses.
+data Choice { food: Food, side: Side, prospect: F64, victim: Seat, harm: F64 }
+
+pub fn decide(game: Game, turn: Turn, memory: Memory) -> Decision {
+  match turn.task {
+    :pick(dish) | :grab(dish) => choose(look(game, turn, dish), memory.cheeks, cast[turn.seat])
+    :unload => Decision { move: :unload_best }
+  }
+}
+
+fn look(game: Game, turn: Turn, dish: Size) -> Sight {
+  later = game.later_turns()
+  is_grab = turn.task is :grab(_)
+  Sight {
+    seat: turn.seat,
+    is_grab,
+    offered: if is_grab { game.spilled } else { game.cage.dishes[dish] },
+    next_dish: game.dish_after(dish) else [],
+    waiting: later.filter(other => other.task == turn.task).map(other => other.seat),
+    picks_left: later.count(other => other.seat == turn.seat and other.task is :pick(_)),
+  }
+}
+
+fn choose(sight: Sight, remembered: [Cheeks], character: Character) -> Decision {
+  choices = worthwhile_choices(sight, remembered, character.caution)
+  best = choices.max_by(choice => choice.prospect + character.spite * choice.harm)
+    else return Decision { move: if sight.is_grab { :pass } else { :go_home } }
+
+  is_spiteful = choices.any(choice => choice.prospect > best.prospect)
+  Decision {
+    move: :tuck(best.food, best.side),
+    thwarted: if is_spiteful { best.victim } else { none },
+  }
+}
+
+// Lists the ways to take a morsel that are better than taking none.
+fn worthwhile_choices(sight: Sight, remembered: [Cheeks], caution: F64) -> List<Choice> {
+  mine = remembered[sight.seat]
+  is_short_of_room = mine.size() + sight.picks_left > 2 * comfortable_size
+  threshold = if sight.is_grab and is_short_of_room { worth_of_room } else { 0.0 }
+
+  var choices = List<Choice>()
+  for food in Food.all {
+    at = sight.offered.find(food) else continue
+    rest = sight.offered[..at] + sight.offered[at + 1..]
+    (victim, harm) = worst_harm(sight, rest, remembered)
+    for side in Side.all {
+      fuller = mine.with_morsel(side, food)
+      gain = if sight.is_grab {
+        F64(best_score(fuller) - best_score(mine))
+      } else {
+        expected_gain(mine, fuller, caution)
+      }
+
+      if gain <= threshold { continue }
+      choices.push(Choice {
+        food,
+        side,
+        prospect: gain + promise(fuller, sight, rest),
+        victim,
+        harm,
+      })
+    }
+  }
+
+  choices
+}
+
+// The points that a pick adds on average, given that it may end in a spill.
+fn expected_gain(before: Cheeks, after: Cheeks, caution: F64) -> F64 {
+  had = best_score(before)
+  gain = F64(best_score(after) - had)
+  if after.strain() == 0 { return gain }
+
+  var eased = copy after
+  while eased.strain() > 0 { _ = eased.pop(eased.fuller_side()) }
+  risk = F64(spilling_rolls(after)) / F64(die_faces)
+  (1.0 - risk) * gain - risk * caution * F64(had - best_score(eased))
+}
+
+// What a pick of this food is worth, to a hamster who could also go without.
+fn appetite(cheeks: Cheeks, food: Food) -> F64 {
+  var best = 0.0
+  for side in Side.all {
+    best = max(best, expected_gain(cheeks, cheeks.with_morsel(side, food), 1.0))
+  }
+
+  best
+}
+
+// Estimates how well these cheeks are set up for the picks to come.
+fn promise(cheeks: Cheeks, sight: Sight, rest: [Food]) -> F64 {
+  if sight.picks_left == 0 { return 0.0 }
+
+  in_sight = if sight.waiting.has(sight.seat) { rest + sight.next_dish } else { sight.next_dish }
+  var total = 0.0
+  for food in Food.all {
+    seen = min(in_sight.count(morsel => morsel == food), 2)
+    total += (odds_unseen + odds_in_sight * F64(seen)) * appetite(cheeks, food)
+  }
+
+  total
+}
+
+// Finds the rival who loses most if only `rest` is left for them, and how much that is.
+fn worst_harm(sight: Sight, rest: [Food], remembered: [Cheeks]) -> (Seat, F64) {
+  var victim = sight.seat, worst = 0.0
+  for rival, cheeks in remembered {
+    turns = sight.waiting.count(seat => seat == rival)
+    if rival == sight.seat or turns == 0 { continue }
+    harm = best_haul(cheeks, sight.offered, turns) - best_haul(cheeks, rest, turns)
+    if harm > worst { (victim, worst) = (rival, harm) }
+  }
+
+  (victim, worst)
+}
+
+fn best_haul(cheeks: Cheeks, morsels: [Food], turns: Size) -> F64 {
+  morsels.map(food => appetite(cheeks, food)).sorted_by(points => points).last_items(turns).sum()
+}

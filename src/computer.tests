@@ -1,0 +1,65 @@
+const mabel = cast[1]
+
+test "it adds to its own run" {
+  sight = Sight { seat: 1, offered: [:apple, :corn, :pea] }
+  expect choose(sight, [Cheeks(), Cheeks([:corn])], mabel).move is :tuck(:corn, _)
+}
+
+test "it takes the morsel that would have joined a rival's run, even a buried one" {
+  remembered = [Cheeks([:corn, :corn], [:corn, :nut]), Cheeks([:pea])]
+  sight = Sight { seat: 1, offered: [:apple, :corn, :pea], waiting: [0] }
+  decision = choose(sight, remembered, cast[each(0..4)])
+  expect decision.move is :tuck(:corn, _) and decision.thwarted == 0
+}
+
+test "it doesn't block a rival who has no pick left at this dish" {
+  remembered = [Cheeks([:corn, :corn], [:corn]), Cheeks([:pea])]
+  decision = choose(Sight { seat: 1, offered: [:apple, :corn, :pea] }, remembered, mabel)
+  expect decision.move is :tuck(:pea, _) and decision.thwarted is none
+}
+
+test "it keeps its cheeks level when that costs nothing" {
+  sight = Sight { seat: 0, offered: [:corn] }
+  expect choose(sight, [Cheeks([:corn, :corn])], mabel).move == :tuck(:corn, :right)
+}
+
+test "it takes a fine haul home rather than risk it for a scrap" {
+  full = List.filled(5, Food.corn)
+  expect choose(Sight { seat: 0, offered: [:pea] }, [Cheeks(full, full)], mabel).move == :go_home
+}
+
+test "it grabs a morsel that it can use, and saves its room otherwise" {
+  sight = Sight { seat: 0, is_grab: true, offered: [:pea], picks_left: 10 }
+  expect choose(sight, [Cheeks([:pea])], mabel).move is :tuck(:pea, _)
+  expect choose(sight, [Cheeks([:nut])], mabel).move == :pass
+}
+
+// Plays a game to its end, which fails if a move is refused. `first_seat` may overrule the computer
+// on that seat's picks.
+fn play_out(edit game: Game, first_seat: fn(Cheeks, [Food]) -> Move?) {
+  var memory = Memory(game.cage.hamsters.size)
+  while game.turn() is some(turn) {
+    own = if turn is Turn { seat: 0, task: :pick(dish) } {
+      first_seat(memory.cheeks[0], game.cage.dishes[dish])
+    } else {
+      none
+    }
+
+    for event in game.play(own else decide(game, turn, memory).move) { memory.watch(event) }
+  }
+}
+
+test "its moves are never refused" {
+  var game = Game(each(2..5), 2, seed: each(0..8))
+  play_out(edit game, (_, _) => none)
+  expect game.cage.hamsters.all(hamster => hamster.points() > 0)
+}
+
+test "it beats a player who fills their cheeks evenly with whatever comes first" {
+  var game = Game(2, 3, seed: each(0..10))
+  play_out(edit game, (cheeks, dish) => {
+    if cheeks.size() >= 8 { :go_home } else { :tuck(dish[0], Side.all[cheeks.size() % 2]) }
+  })
+
+  expect game.leaders() == [1]
+}

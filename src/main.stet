@@ -7,10 +7,11 @@ import ./session { Session }
 // Two Full Cheeks: draft food into two stacks, and unload it in runs that match.
 data Options {
   hamsters: HamsterCount = 3,  // how many hamsters play, from 2 to 4
+  humans: Size = 1,            // how many of them are played by people, or 0 to watch
   trips: TripCount = 3,        // how many trips they make, from 1 to 9
   seed: Int?,                  // repeat the dishes and dice of an earlier game
   open_cheeks: Bool,           // show everything in rivals' cheeks
-}
+} where humans <= hamsters, "--humans is more than --hamsters"
 
 Options is cli.Cli
 
@@ -21,11 +22,8 @@ fn main() -> u8 {
   Console.print("Runs of matching food score, but what goes in last comes out first.")
   Console.print("Type a pick such as \"corn left\" or \"cl\", or help for the rules.")
 
-  var session = Session {
-    game: Game(options.hamsters, options.trips, seed),
-    open_cheeks: options.open_cheeks,
-  }
-
+  game = Game(options.hamsters, options.trips, seed)
+  var session = Session(game, options.humans, options.open_cheeks)
   session.run() catch e { return io.report(1, "cheeks: {e}") }
 
   0

@@ -2,7 +2,7 @@
 import server/scenarios { becomes_true, run_command, start_command }
 
 // Its first dish is corn x2, apple, seed and berry, and its second is apple, corn and pea x3.
-const duel = "--seed 1 --hamsters 2 --trips 1"
+const duel = "--seed 1 --hamsters 2 --humans 2 --trips 1"
 
 fn with_game(scene: fn()) { scenarios.run(main, autostart: false, scene) }
 
@@ -45,9 +45,29 @@ test "each question is shown before its answer is awaited" with scenarios {
   })
 }
 
+test "the computer plays the seats that people don't" with scenarios {
+  with_game(() => {
+    shown = run_command("--seed 1 --trips 1", input: "home\n").stdout
+    expect shown.count("your pick?") == 1
+    expect shown.contains("Mabel unloads") and shown.contains("Gus unloads")
+    expect shown.contains("Pip        0    +0  nothing")
+  })
+}
+
+test "the seed that's shown repeats the game" with scenarios {
+  with_game(() => {
+    first = run_command("--humans 0 --trips 1")
+    seed = first.stdout.lines()[0].words().last() else panic("the title ends with the seed")
+    expect run_command("--humans 0 --trips 1 --seed {seed}") == first
+  })
+}
+
 test "options outside their ranges are refused" with scenarios {
   with_game(() => {
-    for arguments in ["--hamsters 1", "--hamsters 5", "--trips 0", "--trips 10", "--seed x"] {
+    for arguments in [
+      "--hamsters 1", "--hamsters 5", "--trips 0", "--trips 10", "--seed x", "--humans 4",
+      "--humans -1",
+    ] {
       refused = run_command(arguments)
       expect refused.exit_code == 2 and refused.stdout == ""
     }

@@ -34,6 +34,10 @@ pub fn tell(event: Event, game: Game) -> Text {
   }
 }
 
+pub fn taunt(seat: Seat, rival: Seat) -> Text {
+  "{name(seat)} remembers what {name(rival)} is saving, and {cast[seat].gloat}."
+}
+
 fn scoreboard(game: Game, trip: Size) -> Text {
   var text = "\n=== Scores after trip {trip + 1} ===\n         total  trip"
   for seat, hamster in game.cage.hamsters {

@@ -3,12 +3,21 @@ import io
 import system
 import ./board
 import ./commands
+import ./computer
 import ./game { Event, Game, Turn }
+import ./memory { Memory }
 import ./narration
 
 const help: Str = embed "help.txt"
 
-pub data Session { game: Game, open_cheeks: Bool }
+// People sit in the first seats, and the computer plays the rest. All of its hamsters see the same
+// events, so they share one memory.
+pub type Session { game: Game, memory: Memory, humans: Size, open_cheeks: Bool }
+
+pub fn Session.new(take game: Game, humans: Size, open_cheeks: Bool) -> Session {
+  memory = Memory(game.cage.hamsters.size)
+  Session { game, memory, humans, open_cheeks }
+}
 
 // Plays until the game is over, a player quits or the input ends.
 pub fn Session.run(edit self) {
@@ -18,15 +27,25 @@ pub fn Session.run(edit self) {
     if latest != heading { Console.print(latest) }
     heading = latest
 
-    events = @human_turn(turn) else {
+    played = if turn.seat < @humans { @human_turn(turn) } else { @computer_turn(turn) }
+    events = played else {
       Console.print("You curl up for a nap, and leave the game unfinished.")
       return
     }
 
-    for event in events { Console.print(narration.tell(event, @game)) }
+    for event in events {
+      @memory.watch(event)
+      Console.print(narration.tell(event, @game))
+    }
   }
 
   Console.print("\n{narration.verdict(@game)}")
+}
+
+fn Session.computer_turn(edit self, turn: Turn) -> List<Event> {
+  decision = computer.decide(@game, turn, @memory)
+  if decision.thwarted is some(rival) { Console.print(narration.taunt(turn.seat, rival)) }
+  @game.play(decision.move) catch _ { panic("a computer hamster's move is always allowed") }
 }
 
 // Asks until the player has made a move. Returns none if they leave instead.

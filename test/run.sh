@@ -4,10 +4,14 @@ set -e
 
 # These players try every move in turn, and never go home early.
 for _ in $(seq 500); do printf '%s\n' al br cl nr pl sr auto; done > moves
-"$PROGRAM" --seed 7 --hamsters 4 --trips 9 < moves > out
+"$PROGRAM" --seed 7 --hamsters 4 --humans 4 --trips 9 < moves > out
 grep -q 'Splutter!' out
 grep -q 'grabs the spilled' out
 grep -q 'Scores after trip 9' out
 tail -n 1 out | grep -Eq 'wins|share the win'
+
+"$PROGRAM" --seed 7 --hamsters 4 --humans 1 --trips 9 < moves > out
+grep -q 'remembers what Pip is saving' out
+tail -n 1 out | grep -Eq '^(Mabel|Gus|Tilly) '
 
 "$PROGRAM" --help | grep -q usage

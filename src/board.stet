@@ -1,9 +1,10 @@
 // Draws what a player sees on their turn.
 import ./cage { Seat }
 import ./cheeks { Cheeks, Side }
-import ./foods { Food, score }
+import ./foods { Food, last_run, score }
 import ./game { Game, Turn, die_faces, dishes_per_trip, spilling_rolls }
 import ./narration { name, runs }
+import ./unloading { best_score }
 
 pub fn heading(game: Game, turn: Turn) -> Text {
   place = match turn.task {
@@ -17,19 +18,12 @@ pub fn heading(game: Game, turn: Turn) -> Text {
 // Unless `open_cheeks` is set, only the outermost morsels in rivals' cheeks are shown.
 pub fn draw(game: Game, turn: Turn, open_cheeks: Bool) -> Text {
   hamster = game.cage.hamsters[turn.seat]
-  details = match turn.task {
-    :pick(dish) => {
-      next = if game.dish_after(dish) is some(morsels) { menu(morsels) } else { "the burrow" }
-      "  Dish: {menu(game.cage.dishes[dish])}\n  Next: {next}\n{risks(hamster.cheeks)}"
-    }
-    :grab(_) => "  Spilled: {menu(game.spilled)}"
-    :unload => {
-      pile = hamster.burrow[game.trip]
-      "  Unloaded: {runs(pile)} ({score(pile).with_noun("point", "points")})"
-    }
+  everyone = portraits(game, turn.seat, open_cheeks)
+  match turn.task {
+    :pick(dish) => "\n{everyone}\n{dishes(game, dish)}\n{risks(hamster.cheeks)}"
+    :grab(_) => "\n{everyone}\n  Spilled: {menu(game.spilled)}"
+    :unload => burrow(hamster.cheeks, hamster.burrow[game.trip])
   }
-
-  "\n{portraits(game, turn.seat, open_cheeks)}\n{details}"
 }
 
 pub fn question(turn: Turn) -> Text {
@@ -40,16 +34,31 @@ pub fn question(turn: Turn) -> Text {
   }
 }
 
+fn dishes(game: Game, dish: Size) -> Text {
+  next = if game.dish_after(dish) is some(morsels) { menu(morsels) } else { "the burrow" }
+  "  Dish: {menu(game.cage.dishes[dish])}\n  Next: {next}"
+}
+
+// The best score that's still in reach gives someone who unloads by hand a target.
+fn burrow(cheeks: Cheeks, pile: [Food]) -> Text {
+  (left, right) = halves_of(cheeks, is_open: true)
+  points = score(pile)
+  in_reach = points + best_score(cheeks, last_run(pile))
+  """
+
+      {left} =^o^= {right}
+      Unloaded: {runs(pile)} ({points.with_noun("point", "points")})
+      Best score in reach: {in_reach}
+    """
+}
+
 fn menu(morsels: [Food]) -> Text { runs(morsels.sorted_by(food => Int(food))) }
 
 // One line for each hamster, with the faces lined up and the outermost morsels beside the mouth.
 fn portraits(game: Game, viewer: Seat, open_cheeks: Bool) -> Text {
   var halves = List<(Text, Text)>()
   for seat, hamster in game.cage.hamsters {
-    is_open = open_cheeks or seat == viewer
-    left = labels(hamster.cheeks.left, is_open).join(" ")
-    right = labels(hamster.cheeks.right, is_open).reversed().join(" ")
-    halves.push(("({left}", "{right})"))
+    halves.push(halves_of(hamster.cheeks, is_open: open_cheeks or seat == viewer))
   }
 
   width = halves.map(((left, _)) => left.size).max() else panic("a game has hamsters")
@@ -62,6 +71,12 @@ fn portraits(game: Game, viewer: Seat, open_cheeks: Bool) -> Text {
   }
 
   text
+}
+
+fn halves_of(cheeks: Cheeks, is_open: Bool) -> (Text, Text) {
+  left = labels(cheeks.left, is_open).join(" ")
+  right = labels(cheeks.right, is_open).reversed().join(" ")
+  ("({left}", "{right})")
 }
 
 fn labels(cheek: [Food], is_open: Bool) -> List<Text> {

@@ -29,3 +29,13 @@ test "the next trip's first dish isn't on show" {
   expect draw(Game(2, 2, seed: 1), Turn { seat: 0, task: :pick(5) }, false)
     .contains("Next: the burrow")
 }
+
+test "the burrow shows the best score that's still in reach" {
+  expect burrow(Cheeks([:corn], [:corn, :corn, :pea]), [:pea]) == """
+
+      (corn =^o^= pea corn corn)
+      Unloaded: pea (1 point)
+      Best score in reach: 9
+    """
+  expect burrow(Cheeks([], [:corn, :corn, :pea]), [:pea, :corn]).ends_with("in reach: 6")
+}

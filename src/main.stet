@@ -6,9 +6,9 @@ import ./session { Session }
 
 // Two Full Cheeks: draft food into two stacks, and unload it in runs that match.
 data Options {
-  hamsters: HamsterCount = 3,  // how many hamsters play, from 2 to 4
+  hamsters: HamsterCount = 3,  // how many hamsters play
   humans: Size = 1,            // how many of them are played by people, or 0 to watch
-  trips: TripCount = 3,        // how many trips they make, from 1 to 9
+  trips: TripCount = 3,        // how many trips they make
   seed: Int?,                  // repeat the dishes and dice of an earlier game
   open_cheeks: Bool,           // show everything in rivals' cheeks
 } where humans <= hamsters, "--humans is more than --hamsters"

@@ -9,7 +9,7 @@ pub data Character {
 
 pub const cast: List<Character> = [
   Character { name: "Pip", spite: 0.6, caution: 1.0, gloat: "twitches a whisker" },
-  Character { name: "Mabel", spite: 1.0, caution: 1.0, gloat: "smiles sweetly" },
+  Character { name: "Mabel", spite: 0.75, caution: 1.0, gloat: "smiles sweetly" },
   Character { name: "Gus", spite: 0.5, caution: 0.4, gloat: "barges in" },
   Character { name: "Tilly", spite: 0.6, caution: 1.6, gloat: "squeaks an apology" },
 ]

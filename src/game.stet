@@ -54,12 +54,14 @@ fn deal_trip(hamsters: HamsterCount, edit rng: Rng) -> List<List<Food>> {
   morsels.chunks(dish_size).map(dish => copy dish)
 }
 
-// The first pick moves on by one seat with each dish.
+// The first pick moves on by one seat with each dish, and each trip is opened by the next seat,
+// since leading is worth more at some dishes than at others.
 fn turns_of_trip(hamsters: Size, trip: Size) -> List<Turn> {
   var turns = List<Turn>()
-  for dish in trip * dishes_per_trip..(trip + 1) * dishes_per_trip {
+  for course in 0..dishes_per_trip {
+    dish = trip * dishes_per_trip + course
     for pick in 0..hamsters * picks_per_dish {
-      turns.push(Turn { seat: (dish + pick) % hamsters, task: :pick(dish) })
+      turns.push(Turn { seat: (trip + course + pick) % hamsters, task: :pick(dish) })
     }
   }
 

@@ -27,12 +27,17 @@ test "everyone picks twice from a dish, and the first pick moves on" {
   expect turns[5].task == :pick(0) and turns[6].task == :pick(1)
 }
 
+test "each hamster gets to open a trip" {
+  hamsters = each(2..5)
+  for trip in 0..hamsters { expect turns_of_trip(hamsters, trip)[0].seat == trip }
+}
+
 test "a hamster who has gone home picks no more until the next trip" {
   var game = simple_game(trips: 2)
   game.play_all([:go_home, :tuck(:corn, :left), :tuck(:corn, :right), :tuck(:pea, :left), :go_home])
   expect game.cage.hamsters[1].cheeks == Cheeks([:corn, :pea], [:corn])
   expect game.play(:unload_best) == [:unloaded(1, [:left, :left, :right]), :trip_ended(0)]
-  expect game.turn() == Turn { seat: 0, task: :pick(6) }
+  expect game.turn() == Turn { seat: 1, task: :pick(6) }
   expect game.leaders() == [1]
 }
 

@@ -8,7 +8,7 @@ import ./session { Session }
 data Options {
   hamsters: HamsterCount = 3,  // how many hamsters play
   humans: Size = 1,            // how many of them are played by people, or 0 to watch
-  trips: TripCount = 3,        // how many trips they make
+  trips: TripCount?,           // how many trips they make (one for each hamster by default)
   seed: Int?,                  // repeat the dishes and dice of an earlier game
   open_cheeks: Bool,           // show everything in rivals' cheeks
 } where humans <= hamsters, "--humans is more than --hamsters"
@@ -22,7 +22,7 @@ fn main() -> u8 {
   Console.print("Runs of matching food score, but what goes in last comes out first.")
   Console.print("Type a pick such as \"corn left\" or \"cl\", or help for the rules.")
 
-  game = Game(options.hamsters, options.trips, seed)
+  game = Game(options.hamsters, options.trips else options.hamsters, seed)
   var session = Session(game, options.humans, options.open_cheeks)
   session.run() catch e { return io.report(1, "cheeks: {e}") }
 

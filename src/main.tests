@@ -62,6 +62,12 @@ test "the seed that's shown repeats the game" with scenarios {
   })
 }
 
+test "there's one trip for each hamster by default" with scenarios {
+  with_game(() => {
+    expect run_command("--hamsters 2").stdout.contains("Trip 1 of 2")
+  })
+}
+
 test "options outside their ranges are refused" with scenarios {
   with_game(() => {
     for arguments in [

@@ -83,6 +83,14 @@ pub spec fn unloaded_best(before: Hamster, after: Hamster, trip: Size) -> Bool {
 pub fn Cage.unload_best(edit self, seat: Seat, trip: Size) -> List<Side> {
   claim unloaded_best((old self).hamsters[seat], @hamsters[seat], trip)
 
+  // It gets that score by taking outermost morsels, in the order that it reports.
+  claim @hamsters[seat].burrow[trip] == piled(
+    (old self).hamsters[seat].burrow[trip],
+    (old self).hamsters[seat].cheeks.left,
+    (old self).hamsters[seat].cheeks.right,
+    result,
+  )
+
   edit hamster = @hamsters[seat]
   unloading.unload_best(edit hamster.cheeks, edit hamster.burrow[trip])
 }

@@ -34,6 +34,17 @@ test "it grabs a morsel that it can use, and saves its room otherwise" {
   expect choose(sight, [Cheeks([:nut])], mabel).move == :pass
 }
 
+test "it sees this dish, the next one and the order of turns, as a player does" {
+  game = Game(2, 1, seed: 1)
+  expect look(game, Turn { seat: 0, task: :pick(0) }, 0) == Sight {
+    seat: 0,
+    offered: game.cage.dishes[0],
+    next_dish: game.cage.dishes[1],
+    waiting: [1, 0, 1],
+    picks_left: 11,
+  }
+}
+
 // Plays a game to its end, which fails if a move is refused. `first_seat` may overrule the computer
 // on that seat's picks.
 fn play_out(edit game: Game, first_seat: fn(Cheeks, [Food]) -> Move?) {

@@ -35,11 +35,7 @@ pub fn last_run(pile: [Food]) -> Run {
   claim ends_with_run(pile, result)
 
   var run = Run {}
-  for at, food in pile {
-    invariant ends_with_run(pile[..at], run)
-
-    run = run.after(food)
-  }
+  for food in pile { run = run.after(food) }
 
   run
 }

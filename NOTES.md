@@ -13,3 +13,15 @@
 5. A move that's refused costs me nothing.
 6. Computer hamsters remember every pick, and know nothing that I couldn't have seen.
 7. Every game ends.
+
+## Other rules that a player would notice
+- There are 2 to 4 hamsters and 1 to 9 trips. People play the first seats, in the order Pip, Mabel, Gus, Tilly.
+- A dish has two morsels for each hamster and one more. Each trip serves equal amounts of the six foods. Leftovers stay in their dish, out of play.
+- The first pick moves on by one seat with each dish, and each trip is opened by the next seat.
+- A spill comes from whichever cheek is fuller, a morsel at a time, and from the left if they're level.
+- Rivals grab in seat order, starting after the spiller. What nobody grabs stays in the dish, for anyone's ordinary pick.
+- Going home is always safe. Everyone unloads once the picking is over, and nothing spills while unloading.
+- Hamsters who tie for the most points share the win.
+- Under the computer, Mabel blocks most readily, Gus takes the most risks and Tilly the fewest. A hamster gloats only when blocking made it give up a pick that it liked better.
+- A seed and the same moves repeat a game.
+- `quit`, or the end of the input, leaves the game with no winner and exit code 0. A bad option exits with 2, and input that can't be read with 1.

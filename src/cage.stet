@@ -9,7 +9,14 @@ pub type Seat = Size
 // A burrow has one pile for each trip, in the order that the morsels came out.
 pub data Hamster { cheeks: Cheeks, burrow: List<List<Food>> }
 
-pub fn Hamster.points(self) -> Int { @burrow.sum(pile => score(pile)) }
+// Each trip's pile is scored by itself, and food that's still in a cheek counts for nothing.
+pub spec fn Hamster.total(self) -> Int { @burrow.sum(pile => worth(pile)) }
+
+pub fn Hamster.points(self) -> Int {
+  claim result == @total()
+
+  @burrow.sum(pile => score(pile))
+}
 
 pub type Cage { pub readonly dishes: List<List<Food>>, pub readonly hamsters: List<Hamster> }
   // No morsel is ever lost, copied or changed into another food.

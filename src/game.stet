@@ -90,13 +90,31 @@ pub fn spilling_rolls(cheeks: Cheeks) -> Int { min(cheeks.strain(), die_faces) }
 
 // Returns the seats with the most points.
 pub fn Game.leaders(self) -> List<Seat> {
+  claim every seat: Seat { result.has(seat) == is_unbeaten(@cage.hamsters, seat) }
+
+  // Somebody wins, and nobody is named twice.
+  claim result.is_empty() == @cage.hamsters.is_empty()
+  claim every at in 1..result.size { result[at - 1] < result[at] }
+
   points = @cage.hamsters.map(hamster => hamster.points())
+  prove every seat, total in points { total == @cage.hamsters[seat].total() }
   var leaders = List<Seat>()
   for seat, total in points {
+    invariant every other: Seat {
+      leaders.has(other) == (other < seat and is_unbeaten(@cage.hamsters, other))
+    }
+
+    invariant leaders.is_empty() == every other in points[..seat] { other != points.max() }
+
+    prove (total == points.max()) == is_unbeaten(@cage.hamsters, seat)
     if total == points.max() { leaders.push(seat) }
   }
 
   leaders
+}
+
+spec fn is_unbeaten(hamsters: [Hamster], seat: Seat) -> Bool {
+  seat < hamsters.size and every rival in hamsters { rival.total() <= hamsters[seat].total() }
 }
 
 // Makes a move for the hamster whose turn it is.

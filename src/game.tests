@@ -135,3 +135,12 @@ test "a game of wild moves ends, with every morsel in a dish or a burrow" (
     expect heaps.sum(heap => heap.count(morsel => morsel == food)) == 2 * (2 * hamsters + 1)
   }
 }
+
+test "the win goes to the best total over all trips, and not to the best trip" {
+  var game = simple_game(trips: 2)
+  game.play_all([:tuck(:corn, :left), :tuck(:pea, :left), :tuck(:corn, :left), :go_home, :go_home])
+  game.play_all([:unload_best, :unload_best])
+  game.play_all([:tuck(:corn, :left), :go_home, :tuck(:corn, :left), :go_home, :unload_best])
+  expect game.cage.hamsters.map(hamster => hamster.points()) == [3 + 0, 1 + 3]
+  expect game.turn() is none and game.leaders() == [1]
+}

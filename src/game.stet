@@ -38,16 +38,54 @@ pub type Game {
   turns: List<Turn>,  // what's left of this trip, starting with the current turn
   die: Rng,
 }
+  claim 2 <= @cage.hamsters.size <= 4 and @trip < @trips
+  claim @cage.dishes.size == @trips * dishes_per_trip
+  claim every hamster in @cage.hamsters { hamster.burrow.size == @trips }
+  claim are_in_order(@turns, @cage.hamsters.size, @trip)
+
+  // Whatever may be grabbed is really in the dish.
+  claim if @turns.first() is some(Turn { task: :grab(dish), .. }) {
+    every food: Food { @spilled.count_of(food) <= @cage.dishes[dish].count_of(food) }
+  }
+
+  // A hamster's last turn of a trip isn't over until its cheeks are empty.
+  claim every seat, hamster in @cage.hamsters {
+    if seat < @cage.hamsters.size - @turns.size { hamster.cheeks.size() == 0 }
+  }
+
+// Any grabs come first and share a dish, then picks, and last one unloading for each seat in turn.
+spec fn are_in_order(turns: [Turn], hamsters: Int, trip: Int) -> Bool {
+  first_unloading = turns.size - hamsters
+  every at, turn in turns {
+    0 <= turn.seat < hamsters and match turn.task {
+      :grab(dish) => at < first_unloading
+        and is_served(dish, trip)
+        and (at == 0 or turns[at - 1].task == turn.task)
+      :pick(dish) => at < first_unloading and is_served(dish, trip)
+      :unload => turn.seat == at - first_unloading
+    }
+  }
+}
+
+spec fn is_served(dish: Int, trip: Int) -> Bool {
+  trip * dishes_per_trip <= dish < (trip + 1) * dishes_per_trip
+}
 
 pub fn Game.new(hamsters: HamsterCount, trips: TripCount, seed: Int) -> Game {
   var rng = random.new(seed), dishes = List<List<Food>>()
-  for _ in 0..trips { dishes.append(deal_trip(hamsters, edit rng)) }
+  for trip in 0..trips {
+    invariant dishes.size == trip * dishes_per_trip
+
+    dishes.append(deal_trip(hamsters, edit rng))
+  }
 
   Game { cage: Cage(dishes, hamsters, trips), trips, turns: turns_of_trip(hamsters, 0), die: rng }
 }
 
 // Each dish has a morsel to spare, so that even the last picker has a choice.
 fn deal_trip(hamsters: HamsterCount, edit rng: Rng) -> List<List<Food>> {
+  claim result.size == dishes_per_trip
+
   dish_size = hamsters * picks_per_dish + 1
   var morsels = List.filled_by(dishes_per_trip * dish_size, at => Food.all[at % Food.all.size])
   rng.shuffle(edit morsels)
@@ -57,17 +95,29 @@ fn deal_trip(hamsters: HamsterCount, edit rng: Rng) -> List<List<Food>> {
 // The first pick moves on by one seat with each dish, and each trip is opened by the next seat,
 // since leading is worth more at some dishes than at others.
 fn turns_of_trip(hamsters: Size, trip: Size) -> List<Turn> {
+  claim are_in_order(result, hamsters, trip)
+  claim result.size == hamsters * (dishes_per_trip * picks_per_dish + 1)
+  claim every turn in result { turn.task is not :grab(_) }
+
   var turns = List<Turn>()
   for course in 0..dishes_per_trip {
+    invariant turns.size == course * hamsters * picks_per_dish
+    invariant every turn in turns {
+      turn.seat < hamsters and turn.task is :pick(at) and is_served(at, trip)
+    }
+
     dish = trip * dishes_per_trip + course
     for pick in 0..hamsters * picks_per_dish {
+      invariant turns.size == course * hamsters * picks_per_dish + pick
+      invariant every turn in turns {
+        turn.seat < hamsters and turn.task is :pick(at) and is_served(at, trip)
+      }
+
       turns.push(Turn { seat: (trip + course + pick) % hamsters, task: :pick(dish) })
     }
   }
 
-  for seat in 0..hamsters { turns.push(Turn { seat, task: :unload }) }
-
-  turns
+  turns + List.filled_by(hamsters, seat => Turn { seat, task: :unload })
 }
 
 // Returns none once the game is over.
@@ -146,6 +196,8 @@ pub fn Game.play(edit self, move: Move) -> List<Event> {
 }
 
 fn Game.pick(edit self, seat: Seat, dish: Size, food: Food, side: Side) -> List<Event> {
+  proved require @turn() == Turn { seat, task: :pick(dish) }
+
   if not @cage.dishes[dish].has(food) { fail Refusal.not_offered(food) }
 
   @cage.tuck(seat, side, dish, food)
@@ -153,7 +205,14 @@ fn Game.pick(edit self, seat: Seat, dish: Size, food: Food, side: Side) -> List<
   [Event.picked(seat, food, side)] + @risk_spill(seat, dish)
 }
 
+spec fn Game.has_just_picked(self, seat: Seat, dish: Size) -> Bool {
+  seat < @cage.hamsters.size <= @turns.size
+    and is_served(dish, @trip)
+    and @turns[0].task is not :grab(_)
+}
+
 fn Game.risk_spill(edit self, seat: Seat, dish: Size) -> List<Event> {
+  proved require @has_just_picked(seat, dish)
   claim if (old @cage).hamsters[seat].cheeks.are_comfortable() { identical(self, old self) }
 
   strain = @cage.hamsters[seat].cheeks.strain()
@@ -167,11 +226,17 @@ fn Game.risk_spill(edit self, seat: Seat, dish: Size) -> List<Event> {
 
 // Drops morsels until the cheeks are comfortable, and gives each rival a turn to grab one.
 fn Game.spill(edit self, seat: Seat, dish: Size) -> List<Event> {
+  proved require @has_just_picked(seat, dish)
   claim @cage.hamsters[seat].cheeks.are_comfortable()
 
   var events = List<Event>()
   @spilled.clear()
   while @cage.hamsters[seat].cheeks.strain() > 0 {
+    invariant @cage.hamsters.size == (old @cage).hamsters.size
+    invariant @cage.dishes.size == (old @cage).dishes.size
+    invariant every hamster in @cage.hamsters { hamster.burrow.size == @trips }
+    invariant @cage.dishes[dish] == (old @cage).dishes[dish] + @spilled
+
     side = @cage.hamsters[seat].cheeks.fuller_side()
     food = @cage.spill(seat, side, dish)
     @spilled.push(food)
@@ -179,14 +244,15 @@ fn Game.spill(edit self, seat: Seat, dish: Size) -> List<Event> {
   }
 
   hamsters = @cage.hamsters.size
-  for distance in 1..hamsters {
-    @turns.insert(distance - 1, Turn { seat: (seat + distance) % hamsters, task: :grab(dish) })
-  }
-
+  grabs =
+    List.filled_by(hamsters - 1, at => Turn { seat: (seat + 1 + at) % hamsters, task: :grab(dish) })
+  @turns = grabs + @turns
   events
 }
 
 fn Game.grab(edit self, seat: Seat, dish: Size, food: Food, side: Side) -> Event {
+  proved require @turn() == Turn { seat, task: :grab(dish) }
+
   at = @spilled.find(food) else fail Refusal.not_offered(food)
   @cage.tuck(seat, side, dish, @spilled.remove(at))
   @end_turn()
@@ -199,6 +265,8 @@ fn Game.go_home(edit self, seat: Seat) -> Event {
 }
 
 fn Game.unload(edit self, seat: Seat, side: Side) -> Event {
+  proved require @turn() == Turn { seat, task: :unload }
+
   if @cage.hamsters[seat].cheeks.on(side).is_empty() { fail Refusal.empty_cheek(side) }
 
   _ = @cage.unload(seat, side, @trip)
@@ -213,7 +281,11 @@ fn Game.has_nothing_to_do(self, turn: Turn) -> Bool {
   }
 }
 
-fn Game.end_turn(edit self) { _ = @turns.remove(0) }
+fn Game.end_turn(edit self) {
+  proved require @turn() is some(turn) and (turn.task is not :unload or @has_nothing_to_do(turn))
+
+  _ = @turns.remove(0)
+}
 
 fn Game.end_trip(edit self) -> Event {
   ended = @trip

@@ -87,6 +87,8 @@ pub fn Cheeks.strain(self) -> Int {
   overfull + lopsided
 }
 
-pub spec fn Cheeks.are_comfortable(self) -> Bool {
-  @left.size <= 4 and @right.size <= 4 and -2 <= @left.size - @right.size <= 2
+pub spec fn Cheeks.are_comfortable(self) -> Bool { is_comfortable(@left.size, @right.size) }
+
+pub spec fn is_comfortable(left_size: Int, right_size: Int) -> Bool {
+  left_size <= 4 and right_size <= 4 and -2 <= left_size - right_size <= 2
 }

@@ -2,6 +2,7 @@
 import random { Rng }
 import ./cage { Cage, Hamster, Seat, unloaded_best }
 import ./cheeks { Cheeks, Side }
+import ./fair_play { is_fair, leaves_the_rest }
 import ./foods { Food }
 
 pub const dishes_per_trip = 6
@@ -171,6 +172,10 @@ spec fn is_unbeaten(hamsters: [Hamster], seat: Seat) -> Bool {
 pub fn Game.play(edit self, move: Move) -> List<Event> {
   claim every food: Food { @cage.count(food) == (old @cage).count(food) }
   claim if fails { identical(self, old self) }
+  claim if succeeds {
+    (old self).turn() is some(turn) and is_fair(old @cage, @cage, turn, move, old @trip)
+  }
+
   claim if move is :unload_best and (old self).turn() is some(Turn { seat, task: :unload }) {
     succeeds and unloaded_best((old @cage).hamsters[seat], @cage.hamsters[seat], old @trip)
   }
@@ -189,14 +194,25 @@ pub fn Game.play(edit self, move: Move) -> List<Event> {
     else => fail Refusal.not_now(task)
   }
 
+  if @move_on() is some(ending) { events.push(ending) }
+  events
+}
+
+// Skips the turns that have nothing to do, and returns the trip's ending if that was all of them.
+fn Game.move_on(edit self) -> Event? {
+  claim identical(@cage, old @cage)
+
   while @turn() is some(next) and @has_nothing_to_do(next) { @end_turn() }
 
-  if @turns.is_empty() { events.push(@end_trip()) }
-  events
+  if @turns.is_empty() { @end_trip() } else { none }
 }
 
 fn Game.pick(edit self, seat: Seat, dish: Size, food: Food, side: Side) -> List<Event> {
   proved require @turn() == Turn { seat, task: :pick(dish) }
+  claim every kind: Food { @cage.count(kind) == (old @cage).count(kind) }
+  claim if succeeds {
+    is_fair(old @cage, @cage, Turn { seat, task: :pick(dish) }, :tuck(food, side), @trip)
+  }
 
   if not @cage.dishes[dish].has(food) { fail Refusal.not_offered(food) }
 
@@ -209,6 +225,15 @@ spec fn Game.has_just_picked(self, seat: Seat, dish: Size) -> Bool {
   seat < @cage.hamsters.size <= @turns.size
     and is_served(dish, @trip)
     and @turns[0].task is not :grab(_)
+}
+
+spec fn only_spills(before: Cage, after: Cage, seat: Seat, dish: Size) -> Bool {
+  seat < before.hamsters.size
+    and leaves_the_rest(before, after, Turn { seat, task: :pick(dish) })
+    and after.hamsters[seat].burrow == before.hamsters[seat].burrow
+    and after.hamsters[seat].cheeks.left.is_prefix_of(before.hamsters[seat].cheeks.left)
+    and after.hamsters[seat].cheeks.right.is_prefix_of(before.hamsters[seat].cheeks.right)
+    and every food: Food { after.count(food) == before.count(food) }
 }
 
 fn Game.risk_spill(edit self, seat: Seat, dish: Size) -> List<Event> {
@@ -228,12 +253,12 @@ fn Game.risk_spill(edit self, seat: Seat, dish: Size) -> List<Event> {
 fn Game.spill(edit self, seat: Seat, dish: Size) -> List<Event> {
   proved require @has_just_picked(seat, dish)
   claim @cage.hamsters[seat].cheeks.are_comfortable()
+  claim only_spills(old @cage, @cage, seat, dish)
 
   var events = List<Event>()
   @spilled.clear()
   while @cage.hamsters[seat].cheeks.strain() > 0 {
-    invariant @cage.hamsters.size == (old @cage).hamsters.size
-    invariant @cage.dishes.size == (old @cage).dishes.size
+    invariant only_spills(old @cage, @cage, seat, dish)
     invariant every hamster in @cage.hamsters { hamster.burrow.size == @trips }
     invariant @cage.dishes[dish] == (old @cage).dishes[dish] + @spilled
 
@@ -252,6 +277,9 @@ fn Game.spill(edit self, seat: Seat, dish: Size) -> List<Event> {
 
 fn Game.grab(edit self, seat: Seat, dish: Size, food: Food, side: Side) -> Event {
   proved require @turn() == Turn { seat, task: :grab(dish) }
+  claim if succeeds {
+    is_fair(old @cage, @cage, Turn { seat, task: :grab(dish) }, :tuck(food, side), @trip)
+  }
 
   at = @spilled.find(food) else fail Refusal.not_offered(food)
   @cage.tuck(seat, side, dish, @spilled.remove(at))
@@ -266,6 +294,9 @@ fn Game.go_home(edit self, seat: Seat) -> Event {
 
 fn Game.unload(edit self, seat: Seat, side: Side) -> Event {
   proved require @turn() == Turn { seat, task: :unload }
+  claim if succeeds {
+    is_fair(old @cage, @cage, Turn { seat, task: :unload }, :unload(side), @trip)
+  }
 
   if @cage.hamsters[seat].cheeks.on(side).is_empty() { fail Refusal.empty_cheek(side) }
 

@@ -1,0 +1,57 @@
+// What one whole move may do to the cage. These definitions are for Game.play's claims, and say
+// nothing of how a move is carried out.
+import ./cage { Cage, Hamster, Seat }
+import ./cheeks { Cheeks, Side }
+import ./foods { Food }
+import ./game { Move, Task, Turn }
+
+pub spec fn is_fair(before: Cage, after: Cage, turn: Turn, move: Move, trip: Size) -> Bool {
+  turn.seat < before.hamsters.size
+    and leaves_the_rest(before, after, turn)
+    and is_outcome(before.hamsters[turn.seat], after.hamsters[turn.seat], turn.task, move, trip)
+}
+
+// A move touches no hamster but its maker, and no dish but the one in play.
+pub spec fn leaves_the_rest(before: Cage, after: Cage, turn: Turn) -> Bool {
+  after.hamsters.size == before.hamsters.size
+    and after.dishes.size == before.dishes.size
+    and every seat, hamster in after.hamsters {
+      seat == turn.seat or hamster == before.hamsters[seat]
+    }
+    and every dish, morsels in after.dishes {
+      turn.task == :pick(dish) or turn.task == :grab(dish) or morsels == before.dishes[dish]
+    }
+}
+
+// What a move does to the hamster who makes it.
+spec fn is_outcome(before: Hamster, after: Hamster, task: Task, move: Move, trip: Size) -> Bool {
+  match move {
+    :go_home | :pass => after == before
+    :tuck(food, side) =>
+      after.burrow == before.burrow and is_tucked(before.cheeks, after.cheeks, task, side, food)
+    :unload(side) => before.cheeks.on(side).last() is some(food)
+      and before.cheeks.extends(after.cheeks, side, food)
+      and changes_one_pile(before, after, trip)
+      and after.burrow[trip] == before.burrow[trip] + [food]
+    :unload_best => after.cheeks.size() == 0 and changes_one_pile(before, after, trip)
+  }
+}
+
+// The morsel goes in outermost. Only a pick that leaves a strain can then spill, and what's kept of
+// each cheek is its innermost morsels, in their order.
+spec fn is_tucked(before: Cheeks, after: Cheeks, task: Task, side: Side, food: Food) -> Bool {
+  left = if side == :left { before.left + [food] } else { before.left }
+  right = if side == :right { before.right + [food] } else { before.right }
+  may_spill = task is :pick(_) and not cheeks.is_comfortable(left.size, right.size)
+  (after.left == left and after.right == right)
+    or (may_spill
+      and after.left.is_prefix_of(left)
+      and after.right.is_prefix_of(right)
+      and after.are_comfortable())
+}
+
+spec fn changes_one_pile(before: Hamster, after: Hamster, trip: Size) -> Bool {
+  trip < before.burrow.size
+    and after.burrow.size == before.burrow.size
+    and every other, pile in after.burrow { other == trip or pile == before.burrow[other] }
+}

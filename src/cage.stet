@@ -86,17 +86,22 @@ pub spec fn unloaded_best(before: Hamster, after: Hamster, trip: Size) -> Bool {
     }
 }
 
+// True if this trip's pile grew by all that the cheeks held, taken outermost first in this order.
+pub spec fn unloaded_in_order(before: Hamster, after: Hamster, trip: Size, order: [Side]) -> Bool {
+  trip < before.burrow.size
+    and trip < after.burrow.size
+    and order.count_of(:left) == before.cheeks.left.size
+    and order.count_of(:right) == before.cheeks.right.size
+    and after.burrow[trip]
+      == piled(before.burrow[trip], before.cheeks.left, before.cheeks.right, order)
+}
+
 // Empties both cheeks into the burrow for the highest score, and returns the order that it used.
 pub fn Cage.unload_best(edit self, seat: Seat, trip: Size) -> List<Side> {
   claim unloaded_best((old self).hamsters[seat], @hamsters[seat], trip)
 
   // It gets that score by taking outermost morsels, in the order that it reports.
-  claim @hamsters[seat].burrow[trip] == piled(
-    (old self).hamsters[seat].burrow[trip],
-    (old self).hamsters[seat].cheeks.left,
-    (old self).hamsters[seat].cheeks.right,
-    result,
-  )
+  claim unloaded_in_order((old self).hamsters[seat], @hamsters[seat], trip, result)
 
   edit hamster = @hamsters[seat]
   unloading.unload_best(edit hamster.cheeks, edit hamster.burrow[trip])

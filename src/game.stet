@@ -1,6 +1,6 @@
 // The rules of play: whose turn it is, what they may do, and what comes of it.
 import random { Rng }
-import ./cage { Cage, Hamster, Seat, unloaded_best }
+import ./cage { Cage, Hamster, Seat, unloaded_best, unloaded_in_order }
 import ./cheeks { Cheeks, Side }
 import ./fair_play { is_fair, leaves_the_rest }
 import ./foods { Food }
@@ -177,7 +177,10 @@ pub fn Game.play(edit self, move: Move) -> List<Event> {
   }
 
   claim if move is :unload_best and (old self).turn() is some(Turn { seat, task: :unload }) {
-    succeeds and unloaded_best((old @cage).hamsters[seat], @cage.hamsters[seat], old @trip)
+    succeeds
+      and unloaded_best((old @cage).hamsters[seat], @cage.hamsters[seat], old @trip)
+      and result.first() is some(:unloaded(_, order))
+      and unloaded_in_order((old @cage).hamsters[seat], @cage.hamsters[seat], old @trip, order)
   }
 
   Turn { seat, task } = @turn() else fail Refusal.game_over

@@ -142,6 +142,8 @@ pub fn best_side(cheeks: Cheeks, run: Run) -> Side {
 pub fn unload_best(edit cheeks: Cheeks, edit pile: List<Food>) -> List<Side> {
   claim cheeks.size() == 0
   claim pile == piled(old pile, (old cheeks).left, (old cheeks).right, result)
+  claim result.count_of(:left) == (old cheeks).left.size
+  claim result.count_of(:right) == (old cheeks).right.size
   claim every order: [Side] {
     worth(piled(old pile, (old cheeks).left, (old cheeks).right, order)) <= worth(pile)
   }
@@ -165,6 +167,8 @@ fn unload_rest(edit cheeks: Cheeks, edit pile: List<Food>, run: Run) -> List<Sid
   proved require ends_with_run(pile, run)
   claim cheeks.size() == 0
   claim pile == piled(old pile, (old cheeks).left, (old cheeks).right, result)
+  claim result.count_of(:left) == (old cheeks).left.size
+  claim result.count_of(:right) == (old cheeks).right.size
   claim worth(pile)
     == worth(old pile) + most((old cheeks).left, (old cheeks).right, run.food, run.length)
   claim every food: Food {

@@ -168,9 +168,21 @@ spec fn is_unbeaten(hamsters: [Hamster], seat: Seat) -> Bool {
   seat < hamsters.size and every rival in hamsters { rival.total() <= hamsters[seat].total() }
 }
 
+// The moves that are open to the hamster whose turn it is.
+pub spec fn Game.allows(self, move: Move) -> Bool {
+  Turn { seat, task } = @turn() else return false
+  match task {
+    :pick(dish) => move is :go_home or (move is :tuck(food, _) and @cage.dishes[dish].has(food))
+    :grab(_) => move is :pass or (move is :tuck(food, _) and @spilled.has(food))
+    :unload => move is :unload_best
+      or (move is :unload(side) and not @cage.hamsters[seat].cheeks.on(side).is_empty())
+  }
+}
+
 // Makes a move for the hamster whose turn it is.
 pub fn Game.play(edit self, move: Move) -> List<Event> {
   claim every food: Food { @cage.count(food) == (old @cage).count(food) }
+  claim succeeds == (old self).allows(move)
   claim if fails { identical(self, old self) }
   claim if succeeds {
     (old self).turn() is some(turn) and is_fair(old @cage, @cage, turn, move, old @trip)

@@ -30,6 +30,13 @@ pub spec fn Cage.count(self, food: Food) -> Int {
     + @hamsters.sum(hamster => hamster.cheeks.count(food) + count_in(hamster.burrow, food))
 }
 
+// Counts the morsels in all cheeks.
+pub spec fn Cage.carried(self) -> Int {
+  claim result >= 0
+
+  @hamsters.sum(hamster => hamster.cheeks.left.size + hamster.cheeks.right.size)
+}
+
 pub spec fn count_in(heaps: [List<Food>], food: Food) -> Int {
   heaps.sum(heap => heap.count_of(food))
 }
@@ -43,6 +50,7 @@ pub fn Cage.new(take dishes: List<List<Food>>, hamsters: Size, trips: Size) -> C
 
 // Moves a morsel to a cheek, from a dish that has to hold one of that food.
 pub fn Cage.tuck(edit self, seat: Seat, side: Side, dish: Size, food: Food) {
+  claim @carried() == (old self).carried() + 1
   claim @hamsters[seat].cheeks.extends((old self).hamsters[seat].cheeks, side, food)
 
   at = @dishes[dish].find(food) else panic("the dish has this food")

@@ -9,6 +9,9 @@ pub const dishes_per_trip = 6
 pub const picks_per_dish = 2  // for each hamster
 pub const die_faces = 6
 
+// Four hamsters have 48 picks and 4 turns to unload, each weighed as in `moves_for`.
+const most_moves_per_trip = 48 * 8 + 4
+
 pub type HamsterCount = Int where 2 <= it <= 4
 pub type TripCount = Int where 1 <= it <= 9
 
@@ -73,6 +76,8 @@ spec fn is_served(dish: Int, trip: Int) -> Bool {
 }
 
 pub fn Game.new(hamsters: HamsterCount, trips: TripCount, seed: Int) -> Game {
+  claim result.moves_left() <= trips * most_moves_per_trip
+
   var rng = random.new(seed), dishes = List<List<Food>>()
   for trip in 0..trips {
     invariant dishes.size == trip * dishes_per_trip
@@ -99,6 +104,7 @@ fn turns_of_trip(hamsters: Size, trip: Size) -> List<Turn> {
   claim are_in_order(result, hamsters, trip)
   claim result.size == hamsters * (dishes_per_trip * picks_per_dish + 1)
   claim every turn in result { turn.task is not :grab(_) }
+  claim moves_for(result) <= hamsters * (dishes_per_trip * picks_per_dish * 8 + 1)
 
   var turns = List<Turn>()
   for course in 0..dishes_per_trip {
@@ -118,7 +124,9 @@ fn turns_of_trip(hamsters: Size, trip: Size) -> List<Turn> {
     }
   }
 
-  turns + List.filled_by(hamsters, seat => Turn { seat, task: :unload })
+  unloadings = List.filled_by(hamsters, seat => Turn { seat, task: :unload })
+  prove moves_for(turns) == 8 * turns.size and moves_for(unloadings) == hamsters
+  turns + unloadings
 }
 
 // Returns none once the game is over.
@@ -168,6 +176,24 @@ spec fn is_unbeaten(hamsters: [Hamster], seat: Seat) -> Bool {
   seat < hamsters.size and every rival in hamsters { rival.total() <= hamsters[seat].total() }
 }
 
+// No more moves than this can still be made, however everyone plays and however the die falls.
+pub spec fn Game.moves_left(self) -> Int {
+  claim result >= 0
+
+  moves_for(@turns) + @cage.carried() + (@trips - 1 - @trip) * most_moves_per_trip
+}
+
+// A tuck takes a move, and so may unloading that morsel. A pick may also give three rivals a grab.
+spec fn moves_for(turns: [Turn]) -> Int {
+  claim result >= 0
+
+  turns.sum(turn => match turn.task {
+    :pick(_) => 8
+    :grab(_) => 2
+    :unload => 1
+  })
+}
+
 // The moves that are open to the hamster whose turn it is.
 pub spec fn Game.allows(self, move: Move) -> Bool {
   Turn { seat, task } = @turn() else return false
@@ -184,6 +210,11 @@ pub fn Game.play(edit self, move: Move) -> List<Event> {
   claim every food: Food { @cage.count(food) == (old @cage).count(food) }
   claim succeeds == (old self).allows(move)
   claim if fails { identical(self, old self) }
+
+  // Every game ends, and not before each trip has been made and each cheek emptied.
+  claim terminates
+  claim if succeeds { @moves_left() < (old self).moves_left() }
+  claim if succeeds and @turn() is none { @trip == @trips - 1 and @cage.carried() == 0 }
   claim if succeeds {
     (old self).turn() is some(turn) and is_fair(old @cage, @cage, turn, move, old @trip)
   }
@@ -216,14 +247,27 @@ pub fn Game.play(edit self, move: Move) -> List<Event> {
 // Skips the turns that have nothing to do, and returns the trip's ending if that was all of them.
 fn Game.move_on(edit self) -> Event? {
   claim identical(@cage, old @cage)
+  claim @moves_left() <= (old self).moves_left()
+  claim if (old self).turn() is some(turn) and (old self).has_nothing_to_do(turn) {
+    @moves_left() < (old self).moves_left()
+  }
 
-  while @turn() is some(next) and @has_nothing_to_do(next) { @end_turn() }
+  claim if @turn() is none { @trip == @trips - 1 and @cage.carried() == 0 }
+
+  while @turn() is some(next) and @has_nothing_to_do(next) {
+    decreases @turns.size
+    invariant identical(self, old self) or @moves_left() < (old self).moves_left()
+    invariant @turns.size <= (old @turns).size
+
+    @end_turn()
+  }
 
   if @turns.is_empty() { @end_trip() } else { none }
 }
 
 fn Game.pick(edit self, seat: Seat, dish: Size, food: Food, side: Side) -> List<Event> {
   proved require @turn() == Turn { seat, task: :pick(dish) }
+  claim if succeeds { @moves_left() < (old self).moves_left() }
   claim every kind: Food { @cage.count(kind) == (old @cage).count(kind) }
   claim if succeeds {
     is_fair(old @cage, @cage, Turn { seat, task: :pick(dish) }, :tuck(food, side), @trip)
@@ -253,6 +297,7 @@ spec fn only_spills(before: Cage, after: Cage, seat: Seat, dish: Size) -> Bool {
 
 fn Game.risk_spill(edit self, seat: Seat, dish: Size) -> List<Event> {
   proved require @has_just_picked(seat, dish)
+  claim only_spills(old @cage, @cage, seat, dish)
   claim if (old @cage).hamsters[seat].cheeks.are_comfortable() { identical(self, old self) }
 
   strain = @cage.hamsters[seat].cheeks.strain()
@@ -269,10 +314,13 @@ fn Game.spill(edit self, seat: Seat, dish: Size) -> List<Event> {
   proved require @has_just_picked(seat, dish)
   claim @cage.hamsters[seat].cheeks.are_comfortable()
   claim only_spills(old @cage, @cage, seat, dish)
+  claim @moves_left() <= (old self).moves_left() + 3 * 2
 
   var events = List<Event>()
   @spilled.clear()
   while @cage.hamsters[seat].cheeks.strain() > 0 {
+    decreases @cage.carried()
+    invariant @cage.carried() <= (old @cage).carried()
     invariant only_spills(old @cage, @cage, seat, dish)
     invariant every hamster in @cage.hamsters { hamster.burrow.size == @trips }
     invariant @cage.dishes[dish] == (old @cage).dishes[dish] + @spilled
@@ -286,12 +334,14 @@ fn Game.spill(edit self, seat: Seat, dish: Size) -> List<Event> {
   hamsters = @cage.hamsters.size
   grabs =
     List.filled_by(hamsters - 1, at => Turn { seat: (seat + 1 + at) % hamsters, task: :grab(dish) })
+  prove moves_for(grabs) == 2 * grabs.size
   @turns = grabs + @turns
   events
 }
 
 fn Game.grab(edit self, seat: Seat, dish: Size, food: Food, side: Side) -> Event {
   proved require @turn() == Turn { seat, task: :grab(dish) }
+  claim if succeeds { @moves_left() < (old self).moves_left() }
   claim if succeeds {
     is_fair(old @cage, @cage, Turn { seat, task: :grab(dish) }, :tuck(food, side), @trip)
   }
@@ -309,6 +359,7 @@ fn Game.go_home(edit self, seat: Seat) -> Event {
 
 fn Game.unload(edit self, seat: Seat, side: Side) -> Event {
   proved require @turn() == Turn { seat, task: :unload }
+  claim if succeeds { @moves_left() < (old self).moves_left() }
   claim if succeeds {
     is_fair(old @cage, @cage, Turn { seat, task: :unload }, :unload(side), @trip)
   }
@@ -334,6 +385,8 @@ fn Game.end_turn(edit self) {
 }
 
 fn Game.end_trip(edit self) -> Event {
+  claim @moves_left() <= (old self).moves_left()
+
   ended = @trip
   if @trip + 1 < @trips {
     @trip += 1

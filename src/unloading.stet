@@ -98,6 +98,7 @@ fn search(cheeks: Cheeks, at: Position, edit known: Map<Position, Int>) -> Int {
   proved require are_right(known, cheeks)
   claim result == most_from(cheeks, at)
   claim are_right(known, cheeks)
+  decreases at.left + at.right
 
   if known.get(at) is some(points) { return points }
 
@@ -174,6 +175,8 @@ fn unload_rest(edit cheeks: Cheeks, edit pile: List<Food>, run: Run) -> List<Sid
   claim every food: Food {
     pile.count_of(food) == (old pile).count_of(food) + (old cheeks).count(food)
   }
+
+  decreases cheeks.left.size + cheeks.right.size
 
   if cheeks.size() == 0 { return [] }
 

@@ -20,6 +20,7 @@
 - The first pick moves on by one seat with each dish, and each trip is opened by the next seat.
 - A spill comes from whichever cheek is fuller, a morsel at a time, and from the left if they're level.
 - Rivals grab in seat order, starting after the spiller. What nobody grabs stays in the dish, for anyone's ordinary pick.
+- At a pick or a grab, I see the dish in play and the next one of the same trip. The computer sees just the same.
 - Going home is always safe. Everyone unloads once the picking is over, and nothing spills while unloading.
 - Hamsters who tie for the most points share the win.
 - Under the computer, Mabel blocks most readily, Gus takes the most risks and Tilly the fewest. A hamster gloats only when blocking made it give up a pick that it liked better.

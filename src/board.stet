@@ -21,7 +21,7 @@ pub fn draw(game: Game, turn: Turn, open_cheeks: Bool) -> Text {
   everyone = portraits(game, turn.seat, open_cheeks)
   match turn.task {
     :pick(dish) => "\n{everyone}\n{dishes(game, dish)}\n{risks(hamster.cheeks)}"
-    :grab(_) => "\n{everyone}\n  Spilled: {menu(game.spilled)}"
+    :grab(dish) => "\n{everyone}\n{dishes(game, dish)}\n  Spilled: {menu(game.spilled)}"
     :unload => burrow(hamster.cheeks, hamster.burrow[game.trip])
   }
 }

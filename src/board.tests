@@ -1,6 +1,6 @@
 // Each pick takes the first morsel in the dish, and tucks it in on the next of these sides.
-fn board_after(sides: [Side], open_cheeks: Bool = false) -> Text {
-  var game = Game(2, 1, seed: 1)
+fn board_after(sides: [Side], open_cheeks: Bool = false, seed: Int = 1) -> Text {
+  var game = Game(2, 1, seed)
   for side in sides {
     some(Turn { task: :pick(dish), .. }) = game.turn() else panic("expected a pick")
     _ = game.play(:tuck(game.cage.dishes[dish][0], side))
@@ -38,4 +38,17 @@ test "the burrow shows the best score that's still in reach" {
       Best score in reach: 9
     """
   expect burrow(Cheeks([], [:corn, :corn, :pea]), [:pea, :corn]).ends_with("in reach: 6")
+}
+
+// Mabel spills on the second dish's first pick, before Pip has been shown the third.
+test "a grab shows the dishes too, since the computer weighs the next one when it grabs" {
+  expect board_after([:left, :left, :left, :left, :left], seed: 4) == """
+
+      Pip   (berry nut =^.^= )
+      Mabel   (? apple =^.^= )
+
+      Dish: apple, berry, nut x2, pea
+      Next: apple, berry, corn x3
+      Spilled: apple
+    """
 }

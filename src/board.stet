@@ -1,7 +1,7 @@
 // Draws what a player sees on their turn.
 import ./cage { Seat }
 import ./cheeks { Cheeks, Side }
-import ./foods { Food, last_run, score }
+import ./foods { Food, last_run, score, sorted }
 import ./game { Game, Turn, die_faces, dishes_per_trip, spilling_rolls }
 import ./narration { name, runs }
 import ./unloading { best_score }
@@ -52,7 +52,7 @@ fn burrow(cheeks: Cheeks, pile: [Food]) -> Text {
     """
 }
 
-fn menu(morsels: [Food]) -> Text { runs(morsels.sorted_by(food => Int(food))) }
+fn menu(morsels: [Food]) -> Text { runs(sorted(morsels)) }
 
 // One line for each hamster, with the faces lined up and the outermost morsels beside the mouth.
 fn portraits(game: Game, viewer: Seat, open_cheeks: Bool) -> Text {

@@ -1,3 +1,8 @@
+import random
+import ./game { HamsterCount }
+import ./sight { look }
+import ./wild { wild_move }
+
 // Each pick takes the first morsel in the dish, and tucks it in on the next of these sides.
 fn board_after(sides: [Side], open_cheeks: Bool = false, seed: Int = 1) -> Text {
   var game = Game(2, 1, seed)
@@ -51,4 +56,19 @@ test "a grab shows the dishes too, since the computer weighs the next one when i
       Next: apple, berry, corn x3
       Spilled: apple
     """
+}
+
+test "the board shows a person each morsel that the computer would see" (
+  hamsters: HamsterCount,
+  seed: Int,
+) {
+  var game = Game(hamsters, 2, seed), rng = random.stream(seed, 1)
+  while game.turn() is some(turn) {
+    sight = look(game)
+    lines = draw(game, turn, open_cheeks: false).lines()
+    label = if turn.task is :grab(_) { "Spilled" } else { "Dish" }
+    expect sight.offered.is_empty() or lines.has("  {label}: {runs(sight.offered)}")
+    expect sight.next_dish.is_empty() or lines.has("  Next: {runs(sight.next_dish)}")
+    _ = game.play(wild_move(edit rng)) catch _ { continue }
+  }
 }

@@ -3,8 +3,9 @@ import ./cage { Seat }
 import ./cast { Character, cast }
 import ./cheeks { Cheeks, Side, comfortable_size }
 import ./foods { Food }
-import ./game { Game, Move, Turn, die_faces, spilling_rolls }
+import ./game { Move, die_faces, spilling_rolls }
 import ./memory { Memory }
+import ./sight { Sight }
 import ./unloading { best_score }
 
 // Rough odds of getting a food later on: for any food, and for each of it in sight, up to two.
@@ -17,43 +18,21 @@ const worth_of_room = 1.5
 // `thwarted` is the rival for whose sake the hamster passed over the food that it liked best.
 pub data Decision { move: Move, thwarted: Seat? = none }
 
-// All that a choice may depend on, besides memory. It leaves out the die and the later dishes.
-data Sight {
-  seat: Seat,
-  is_grab: Bool = false,
-  offered: List<Food>,
-  next_dish: List<Food> = [],
-  waiting: List<Seat> = [],  // a seat for each turn that's still to come at what's offered
-  picks_left: Size = 0,      // for this hamster, after this turn
-}
-
 // The prospect is in points for the hamster itself, and the harm in points that the victim loses.
 data Choice { food: Food, side: Side, prospect: F64, victim: Seat, harm: F64 }
 
-pub fn decide(game: Game, turn: Turn, memory: Memory) -> Decision {
-  match turn.task {
-    :pick(dish) | :grab(dish) => choose(look(game, turn, dish), memory.cheeks, cast[turn.seat])
+// It isn't given the game, and can't reach outside, so it knows only what it sees and remembers.
+pub fn decide(sight: Sight, memory: Memory) -> Decision uses nothing {
+  match sight.task {
+    :pick(_) | :grab(_) => choose(sight, memory.cheeks, cast[sight.seat])
     :unload => Decision { move: :unload_best }
-  }
-}
-
-fn look(game: Game, turn: Turn, dish: Size) -> Sight {
-  later = game.later_turns()
-  is_grab = turn.task is :grab(_)
-  Sight {
-    seat: turn.seat,
-    is_grab,
-    offered: if is_grab { game.spilled } else { game.cage.dishes[dish] },
-    next_dish: game.dish_after(dish) else [],
-    waiting: later.filter(other => other.task == turn.task).map(other => other.seat),
-    picks_left: later.count(other => other.seat == turn.seat and other.task is :pick(_)),
   }
 }
 
 fn choose(sight: Sight, remembered: [Cheeks], character: Character) -> Decision {
   choices = worthwhile_choices(sight, remembered, character.caution)
   best = choices.max_by(choice => choice.prospect + character.spite * choice.harm)
-    else return Decision { move: if sight.is_grab { :pass } else { :go_home } }
+    else return Decision { move: if sight.task is :grab(_) { :pass } else { :go_home } }
 
   is_spiteful = choices.any(choice => choice.prospect > best.prospect)
   Decision {
@@ -66,7 +45,7 @@ fn choose(sight: Sight, remembered: [Cheeks], character: Character) -> Decision 
 fn worthwhile_choices(sight: Sight, remembered: [Cheeks], caution: F64) -> List<Choice> {
   mine = remembered[sight.seat]
   is_short_of_room = mine.size() + sight.picks_left > 2 * comfortable_size
-  threshold = if sight.is_grab and is_short_of_room { worth_of_room } else { 0.0 }
+  threshold = if sight.task is :grab(_) and is_short_of_room { worth_of_room } else { 0.0 }
 
   var choices = List<Choice>()
   for food in Food.all {
@@ -75,7 +54,7 @@ fn worthwhile_choices(sight: Sight, remembered: [Cheeks], caution: F64) -> List<
     (victim, harm) = worst_harm(sight, rest, remembered)
     for side in Side.all {
       fuller = mine.with_morsel(side, food)
-      gain = if sight.is_grab {
+      gain = if sight.task is :grab(_) {
         F64(best_score(fuller) - best_score(mine))
       } else {
         expected_gain(mine, fuller, caution)

@@ -1,48 +1,45 @@
+import ./game { Game, Turn }
+import ./sight { look }
+
 const mabel = cast[1]
 
 test "it adds to its own run" {
-  sight = Sight { seat: 1, offered: [:apple, :corn, :pea] }
+  sight = Sight { seat: 1, task: :pick(0), offered: [:apple, :corn, :pea] }
   expect choose(sight, [Cheeks(), Cheeks([:corn])], mabel).move is :tuck(:corn, _)
 }
 
 test "it takes the morsel that would have joined a rival's run, even a buried one" {
   remembered = [Cheeks([:corn, :corn], [:corn, :nut]), Cheeks([:pea])]
-  sight = Sight { seat: 1, offered: [:apple, :corn, :pea], waiting: [0] }
+  sight = Sight { seat: 1, task: :pick(0), offered: [:apple, :corn, :pea], waiting: [0] }
   decision = choose(sight, remembered, cast[each(0..4)])
   expect decision.move is :tuck(:corn, _) and decision.thwarted == 0
 }
 
 test "it doesn't block a rival who has no pick left at this dish" {
   remembered = [Cheeks([:corn, :corn], [:corn]), Cheeks([:pea])]
-  decision = choose(Sight { seat: 1, offered: [:apple, :corn, :pea] }, remembered, mabel)
+  decision =
+    choose(Sight { seat: 1, task: :pick(0), offered: [:apple, :corn, :pea] }, remembered, mabel)
   expect decision.move is :tuck(:pea, _) and decision.thwarted is none
 }
 
 test "it keeps its cheeks level when that costs nothing" {
-  sight = Sight { seat: 0, offered: [:corn] }
+  sight = Sight { seat: 0, task: :pick(0), offered: [:corn] }
   expect choose(sight, [Cheeks([:corn, :corn])], mabel).move == :tuck(:corn, :right)
 }
 
 test "it takes a fine haul home rather than risk it for a scrap" {
   full = List.filled(5, Food.corn)
-  expect choose(Sight { seat: 0, offered: [:pea] }, [Cheeks(full, full)], mabel).move == :go_home
+  expect choose(
+    Sight { seat: 0, task: :pick(0), offered: [:pea] },
+    [Cheeks(full, full)],
+    mabel,
+  ).move == :go_home
 }
 
 test "it grabs a morsel that it can use, and saves its room otherwise" {
-  sight = Sight { seat: 0, is_grab: true, offered: [:pea], picks_left: 10 }
+  sight = Sight { seat: 0, task: :grab(0), offered: [:pea], picks_left: 10 }
   expect choose(sight, [Cheeks([:pea])], mabel).move is :tuck(:pea, _)
   expect choose(sight, [Cheeks([:nut])], mabel).move == :pass
-}
-
-test "it sees this dish, the next one and the order of turns, as a player does" {
-  game = Game(2, 1, seed: 1)
-  expect look(game, Turn { seat: 0, task: :pick(0) }, 0) == Sight {
-    seat: 0,
-    offered: game.cage.dishes[0],
-    next_dish: game.cage.dishes[1],
-    waiting: [1, 0, 1],
-    picks_left: 11,
-  }
 }
 
 // Plays a game to its end, which fails if a move is refused. `first_seat` may overrule the computer
@@ -56,7 +53,7 @@ fn play_out(edit game: Game, first_seat: fn(Cheeks, [Food]) -> Move?) {
       none
     }
 
-    for event in game.play(own else decide(game, turn, memory).move) { memory.watch(event) }
+    for event in game.play(own else decide(look(game), memory).move) { memory.watch(event) }
   }
 }
 

@@ -4,6 +4,19 @@
 // first letter, by which players may type it.
 pub type Food = apple | berry | corn | nut | pea | seed
 
+pub fn sorted(morsels: [Food]) -> List<Food> {
+  claim is_permutation(result, morsels)
+
+  morsels.sorted_by(food => Int(food))
+}
+
+pub proof fn sorting_hides_order(these: [Food], those: [Food]) {
+  require is_permutation(these, those)
+  claim sorted(these) == sorted(those)
+
+  permutation_sorted(sorted(these), sorted(those), (a, b) => Int(a) < Int(b))
+}
+
 // Matching morsels in a row. Before the first morsel, there's no food and the length is 0.
 pub data Run { food: Food? = none, length: Int = 0 }
 

@@ -39,7 +39,7 @@ pub type Game {
   pub readonly trip: Size = 0,
   pub readonly gone_home: List<Seat> = [],
   pub readonly spilled: List<Food> = [],  // the morsels in the dish that a grab may take
-  turns: List<Turn>,  // what's left of this trip, starting with the current turn
+  pub readonly turns: List<Turn>,  // what's left of this trip, starting with the current turn
   die: Rng,
 }
   claim 2 <= @cage.hamsters.size <= 4 and @trip < @trips
@@ -135,6 +135,7 @@ pub fn Game.turn(self) -> Turn? { @turns.first() }
 // Returns the turns of this trip that will follow the current one, as things stand.
 pub fn Game.later_turns(self) -> List<Turn> {
   require @turn() is not none
+  claim result == @turns[1..].filter(turn => not @is_idle(turn))
 
   @turns[1..].filter(turn => not @has_nothing_to_do(turn))
 }
@@ -248,7 +249,7 @@ pub fn Game.play(edit self, move: Move) -> List<Event> {
 fn Game.move_on(edit self) -> Event? {
   claim identical(@cage, old @cage)
   claim @moves_left() <= (old self).moves_left()
-  claim if (old self).turn() is some(turn) and (old self).has_nothing_to_do(turn) {
+  claim if (old self).turn() is some(turn) and (old self).is_idle(turn) {
     @moves_left() < (old self).moves_left()
   }
 
@@ -370,7 +371,19 @@ fn Game.unload(edit self, seat: Seat, side: Side) -> Event {
   :unloaded(seat, [side])
 }
 
+// A turn is skipped if it's at a dish that the hamster has left, or if there's nothing to move.
+pub spec fn Game.is_idle(self, turn: Turn) -> Bool {
+  if turn.task is :unload {
+    @cage.hamsters.get(turn.seat) is some(hamster)
+      and hamster.cheeks.left.size + hamster.cheeks.right.size == 0
+  } else {
+    @gone_home.has(turn.seat) or (turn.task is :grab(_) and @spilled.size == 0)
+  }
+}
+
 fn Game.has_nothing_to_do(self, turn: Turn) -> Bool {
+  claim result == @is_idle(turn)
+
   match turn.task {
     :pick(_) => @gone_home.has(turn.seat)
     :grab(_) => @gone_home.has(turn.seat) or @spilled.is_empty()
@@ -379,7 +392,7 @@ fn Game.has_nothing_to_do(self, turn: Turn) -> Bool {
 }
 
 fn Game.end_turn(edit self) {
-  proved require @turn() is some(turn) and (turn.task is not :unload or @has_nothing_to_do(turn))
+  proved require @turn() is some(turn) and (turn.task is not :unload or @is_idle(turn))
 
   _ = @turns.remove(0)
 }

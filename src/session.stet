@@ -7,6 +7,7 @@ import ./computer
 import ./game { Event, Game, Turn }
 import ./memory { Memory }
 import ./narration
+import ./sight { look }
 
 const help: Str = embed "help.txt"
 
@@ -43,7 +44,7 @@ pub fn Session.run(edit self) {
 }
 
 fn Session.computer_turn(edit self, turn: Turn) -> List<Event> {
-  decision = computer.decide(@game, turn, @memory)
+  decision = computer.decide(look(@game), @memory)
   if decision.thwarted is some(rival) { Console.print(narration.taunt(turn.seat, rival)) }
   @game.play(decision.move) catch _ { panic("a computer hamster's move is always allowed") }
 }

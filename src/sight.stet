@@ -1,0 +1,73 @@
+// What the hamster whose turn it is can see. The computer is handed this, and never the game.
+import ./cage { Seat }
+import ./foods { Food, sorted, sorting_hides_order }
+import ./game { Game, Task, Turn, dishes_per_trip }
+
+// The morsels are sorted by food, since their order in a dish isn't on show.
+pub data Sight {
+  seat: Seat,
+  task: Task,
+  offered: List<Food> = [],
+  next_dish: List<Food> = [],
+  waiting: List<Seat> = [],  // a seat for each turn that's still to come at what's offered
+  picks_left: Size = 0,      // for this hamster, after this turn
+}
+
+pub fn look(game: Game) -> Sight {
+  Turn { seat, task } = game.turn() else panic("the game isn't over")
+  (offered, next_dish) = match task {
+    :pick(dish) => (sorted(game.cage.dishes[dish]), sorted(game.dish_after(dish) else []))
+    :grab(dish) => (sorted(game.spilled), sorted(game.dish_after(dish) else []))
+    :unload => return Sight { seat, task }
+  }
+
+  later = game.later_turns()
+  Sight {
+    seat,
+    task,
+    offered,
+    next_dish,
+    waiting: later.filter(other => other.task == task).map(other => other.seat),
+    picks_left: later.count(other => other.seat == seat and other.task is :pick(_)),
+  }
+}
+
+// True if a player couldn't tell these games apart without remembering what's in the cheeks. They
+// may have other dice, other dishes to come, and the morsels of a dish in another order.
+pub spec fn look_alike(one: Game, other: Game) -> Bool {
+  turn = one.turn() else return false
+  one.turns == other.turns
+    and one.gone_home == other.gone_home
+    and is_permutation(one.spilled, other.spilled)
+    and one.cage.hamsters.size == other.cage.hamsters.size
+    and every seat, hamster in one.cage.hamsters {
+      hamster.cheeks.size() == other.cage.hamsters[seat].cheeks.size()
+    }
+    and match turn.task {
+      :pick(dish) | :grab(dish) => serve_alike(one, other, dish)
+        and ((dish + 1) % dishes_per_trip == 0 or serve_alike(one, other, dish + 1))
+      :unload => true
+    }
+}
+
+spec fn serve_alike(one: Game, other: Game, dish: Int) -> Bool {
+  one.cage.dishes.get(dish) is some(these)
+    and other.cage.dishes.get(dish) is some(those)
+    and is_permutation(these, those)
+}
+
+pub proof fn nothing_hidden_is_seen(one: Game, other: Game) {
+  require look_alike(one, other)
+  claim look(one) == look(other)
+
+  prove every turn in one.turns { one.is_idle(turn) == other.is_idle(turn) }
+
+  filter_same(one.turns[1..], turn => not one.is_idle(turn), turn => not other.is_idle(turn))
+  prove one.later_turns() == other.later_turns()
+
+  sorting_hides_order(one.spilled, other.spilled)
+  if one.turns[0].task is :pick(dish) | :grab(dish) {
+    sorting_hides_order(one.cage.dishes[dish], other.cage.dishes[dish])
+    sorting_hides_order(one.dish_after(dish) else [], other.dish_after(dish) else [])
+  }
+}

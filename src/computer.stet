@@ -23,6 +23,9 @@ data Choice { food: Food, side: Side, prospect: F64, victim: Seat, harm: F64 }
 
 // It isn't given the game, and can't reach outside, so it knows only what it sees and remembers.
 pub fn decide(sight: Sight, memory: Memory) -> Decision uses nothing {
+  claim sight.invites(result.move)
+  claim terminates
+
   match sight.task {
     :pick(_) | :grab(_) => choose(sight, memory.cheeks, cast[sight.seat])
     :unload => Decision { move: :unload_best }
@@ -43,6 +46,8 @@ fn choose(sight: Sight, remembered: [Cheeks], character: Character) -> Decision 
 
 // Lists the ways to take a morsel that are better than taking none.
 fn worthwhile_choices(sight: Sight, remembered: [Cheeks], caution: F64) -> List<Choice> {
+  claim every choice in result { sight.offered.has(choice.food) }
+
   mine = remembered[sight.seat]
   is_short_of_room = mine.size() + sight.picks_left > 2 * comfortable_size
   threshold = if sight.task is :grab(_) and is_short_of_room { worth_of_room } else { 0.0 }
@@ -81,7 +86,12 @@ fn expected_gain(before: Cheeks, after: Cheeks, caution: F64) -> F64 {
   if after.strain() == 0 { return gain }
 
   var eased = copy after
-  while eased.strain() > 0 { _ = eased.pop(eased.fuller_side()) }
+  while eased.strain() > 0 {
+    decreases eased.size()
+
+    _ = eased.pop(eased.fuller_side())
+  }
+
   risk = F64(spilling_rolls(after)) / F64(die_faces)
   (1.0 - risk) * gain - risk * caution * F64(had - best_score(eased))
 }

@@ -44,6 +44,9 @@ pub fn Session.run(edit self) {
 }
 
 fn Session.computer_turn(edit self, turn: Turn) -> List<Event> {
+  // The computer's move is never refused.
+  claim before Game.play(self: game, move: move) { game.allows(move) }
+
   decision = computer.decide(look(@game), @memory)
   if decision.thwarted is some(rival) { Console.print(narration.taunt(turn.seat, rival)) }
   @game.play(decision.move) catch _ { panic("a computer hamster's move is always allowed") }

@@ -1,7 +1,7 @@
 // What the hamster whose turn it is can see. The computer is handed this, and never the game.
 import ./cage { Seat }
 import ./foods { Food, sorted, sorting_hides_order }
-import ./game { Game, Task, Turn, dishes_per_trip }
+import ./game { Game, Move, Task, Turn, dishes_per_trip }
 
 // The morsels are sorted by food, since their order in a dish isn't on show.
 pub data Sight {
@@ -13,7 +13,23 @@ pub data Sight {
   picks_left: Size = 0,      // for this hamster, after this turn
 }
 
+// True if it's plain from the sight alone that this move can be made.
+pub spec fn Sight.invites(self, move: Move) -> Bool {
+  match move {
+    :tuck(food, _) => @task is not :unload and @offered.has(food)
+    :go_home => @task is :pick(_)
+    :pass => @task is :grab(_)
+    :unload_best => @task is :unload
+    :unload(_) => false
+  }
+}
+
 pub fn look(game: Game) -> Sight {
+  claim game.turn() == Turn { seat: result.seat, task: result.task }
+  claim every move: Move {
+    if result.invites(move) { game.allows(move) }
+  }
+
   Turn { seat, task } = game.turn() else panic("the game isn't over")
   (offered, next_dish) = match task {
     :pick(dish) => (sorted(game.cage.dishes[dish]), sorted(game.dish_after(dish) else []))

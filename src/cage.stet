@@ -30,6 +30,11 @@ pub spec fn Cage.count(self, food: Food) -> Int {
     + @hamsters.sum(hamster => hamster.cheeks.count(food) + count_in(hamster.burrow, food))
 }
 
+pub spec fn Cage.cheek(self, seat: Seat, side: Side) -> [Food] {
+  hamster = @hamsters.get(seat) else return []
+  if side == :left { hamster.cheeks.left } else { hamster.cheeks.right }
+}
+
 // Counts the morsels in all cheeks.
 pub spec fn Cage.carried(self) -> Int {
   claim result >= 0

@@ -1,5 +1,6 @@
 // The rules of play: whose turn it is, what they may do, and what comes of it.
 import random { Rng }
+import ./account { accounts_for, accounts_join }
 import ./cage { Cage, Hamster, Seat, unloaded_best, unloaded_in_order }
 import ./cheeks { Cheeks, Side }
 import ./fair_play { is_fair, leaves_the_rest }
@@ -220,6 +221,7 @@ pub fn Game.play(edit self, move: Move) -> List<Event> {
     (old self).turn() is some(turn) and is_fair(old @cage, @cage, turn, move, old @trip)
   }
 
+  claim if succeeds { accounts_for(result, old @cage, @cage) }
   claim if move is :unload_best and (old self).turn() is some(Turn { seat, task: :unload }) {
     succeeds
       and unloaded_best((old @cage).hamsters[seat], @cage.hamsters[seat], old @trip)
@@ -241,13 +243,19 @@ pub fn Game.play(edit self, move: Move) -> List<Event> {
     else => fail Refusal.not_now(task)
   }
 
-  if @move_on() is some(ending) { events.push(ending) }
+  prove accounts_for(events, old @cage, @cage)
+  if @move_on() is some(ending) {
+    proof accounts_join(events, [ending], old @cage, @cage, @cage)
+    events.push(ending)
+  }
+
   events
 }
 
 // Skips the turns that have nothing to do, and returns the trip's ending if that was all of them.
 fn Game.move_on(edit self) -> Event? {
   claim identical(@cage, old @cage)
+  claim result is none | some(:trip_ended(_))
   claim @moves_left() <= (old self).moves_left()
   claim if (old self).turn() is some(turn) and (old self).is_idle(turn) {
     @moves_left() < (old self).moves_left()
@@ -269,6 +277,7 @@ fn Game.move_on(edit self) -> Event? {
 fn Game.pick(edit self, seat: Seat, dish: Size, food: Food, side: Side) -> List<Event> {
   proved require @turn() == Turn { seat, task: :pick(dish) }
   claim if succeeds { @moves_left() < (old self).moves_left() }
+  claim if succeeds { accounts_for(result, old @cage, @cage) }
   claim every kind: Food { @cage.count(kind) == (old @cage).count(kind) }
   claim if succeeds {
     is_fair(old @cage, @cage, Turn { seat, task: :pick(dish) }, :tuck(food, side), @trip)
@@ -278,7 +287,10 @@ fn Game.pick(edit self, seat: Seat, dish: Size, food: Food, side: Side) -> List<
 
   @cage.tuck(seat, side, dish, food)
   @end_turn()
-  [Event.picked(seat, food, side)] + @risk_spill(seat, dish)
+  spec tucked = @cage
+  aftermath = @risk_spill(seat, dish)
+  proof accounts_join([:picked(seat, food, side)], aftermath, old @cage, tucked, @cage)
+  [Event.picked(seat, food, side)] + aftermath
 }
 
 spec fn Game.has_just_picked(self, seat: Seat, dish: Size) -> Bool {
@@ -299,6 +311,7 @@ spec fn only_spills(before: Cage, after: Cage, seat: Seat, dish: Size) -> Bool {
 fn Game.risk_spill(edit self, seat: Seat, dish: Size) -> List<Event> {
   proved require @has_just_picked(seat, dish)
   claim only_spills(old @cage, @cage, seat, dish)
+  claim accounts_for(result, old @cage, @cage)
   claim if (old @cage).hamsters[seat].cheeks.are_comfortable() { identical(self, old self) }
 
   strain = @cage.hamsters[seat].cheeks.strain()
@@ -306,7 +319,12 @@ fn Game.risk_spill(edit self, seat: Seat, dish: Size) -> List<Event> {
 
   roll = @die.between(1, die_faces)
   var events: List<Event> = [:rolled(seat, roll, strain)]
-  if roll <= strain { events.append(@spill(seat, dish)) }
+  if roll <= strain {
+    spills = @spill(seat, dish)
+    proof accounts_join(events, spills, old @cage, old @cage, @cage)
+    events.append(spills)
+  }
+
   events
 }
 
@@ -315,6 +333,7 @@ fn Game.spill(edit self, seat: Seat, dish: Size) -> List<Event> {
   proved require @has_just_picked(seat, dish)
   claim @cage.hamsters[seat].cheeks.are_comfortable()
   claim only_spills(old @cage, @cage, seat, dish)
+  claim accounts_for(result, old @cage, @cage)
   claim @moves_left() <= (old self).moves_left() + 3 * 2
 
   var events = List<Event>()
@@ -322,6 +341,7 @@ fn Game.spill(edit self, seat: Seat, dish: Size) -> List<Event> {
   while @cage.hamsters[seat].cheeks.strain() > 0 {
     decreases @cage.carried()
     invariant @cage.carried() <= (old @cage).carried()
+    invariant accounts_for(events, old @cage, @cage)
     invariant only_spills(old @cage, @cage, seat, dish)
     invariant every hamster in @cage.hamsters { hamster.burrow.size == @trips }
     invariant @cage.dishes[dish] == (old @cage).dishes[dish] + @spilled
@@ -342,6 +362,7 @@ fn Game.spill(edit self, seat: Seat, dish: Size) -> List<Event> {
 
 fn Game.grab(edit self, seat: Seat, dish: Size, food: Food, side: Side) -> Event {
   proved require @turn() == Turn { seat, task: :grab(dish) }
+  claim if succeeds { accounts_for([result], old @cage, @cage) }
   claim if succeeds { @moves_left() < (old self).moves_left() }
   claim if succeeds {
     is_fair(old @cage, @cage, Turn { seat, task: :grab(dish) }, :tuck(food, side), @trip)
@@ -360,6 +381,7 @@ fn Game.go_home(edit self, seat: Seat) -> Event {
 
 fn Game.unload(edit self, seat: Seat, side: Side) -> Event {
   proved require @turn() == Turn { seat, task: :unload }
+  claim if succeeds { accounts_for([result], old @cage, @cage) }
   claim if succeeds { @moves_left() < (old self).moves_left() }
   claim if succeeds {
     is_fair(old @cage, @cage, Turn { seat, task: :unload }, :unload(side), @trip)

@@ -53,7 +53,7 @@ fn play_out(edit game: Game, first_seat: fn(Cheeks, [Food]) -> Move?) {
       none
     }
 
-    for event in game.play(own else decide(look(game), memory).move) { memory.watch(event) }
+    memory.watch(game.play(own else decide(look(game), memory).move))
   }
 }
 

@@ -77,6 +77,7 @@ spec fn is_served(dish: Int, trip: Int) -> Bool {
 }
 
 pub fn Game.new(hamsters: HamsterCount, trips: TripCount, seed: Int) -> Game {
+  claim every hamster in result.cage.hamsters { hamster.cheeks.size() == 0 }
   claim result.moves_left() <= trips * most_moves_per_trip
 
   var rng = random.new(seed), dishes = List<List<Food>>()

@@ -6,7 +6,7 @@ test "memory matches the real cheeks after every move" (hamsters: HamsterCount, 
   var game = Game(hamsters, 2, seed), memory = Memory(hamsters), rng = random.stream(seed, 1)
   while game.turn() is not none {
     events = game.play(wild_move(edit rng)) catch _ { continue }
-    for event in events { memory.watch(event) }
+    memory.watch(events)
     expect memory.cheeks == game.cage.hamsters.map(hamster => hamster.cheeks)
   }
 }

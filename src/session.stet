@@ -4,7 +4,7 @@ import system
 import ./board
 import ./commands
 import ./computer
-import ./game { Event, Game, Turn }
+import ./game { Event, Game, Move, Turn }
 import ./memory { Memory }
 import ./narration
 import ./sight { look }
@@ -14,8 +14,12 @@ const help: Str = embed "help.txt"
 // People sit in the first seats, and the computer plays the rest. All of its hamsters see the same
 // events, so they share one memory.
 pub type Session { game: Game, memory: Memory, humans: Size, open_cheeks: Bool }
+  // The computer remembers every pick.
+  claim @memory.matches(@game.cage)
 
 pub fn Session.new(take game: Game, humans: Size, open_cheeks: Bool) -> Session {
+  proved require every hamster in game.cage.hamsters { hamster.cheeks.size() == 0 }
+
   memory = Memory(game.cage.hamsters.size)
   Session { game, memory, humans, open_cheeks }
 }
@@ -34,13 +38,16 @@ pub fn Session.run(edit self) {
       return
     }
 
-    for event in events {
-      @memory.watch(event)
-      Console.print(narration.tell(event, @game))
-    }
+    for event in events { Console.print(narration.tell(event, @game)) }
   }
 
   Console.print("\n{narration.verdict(@game)}")
+}
+
+fn Session.play(edit self, move: Move) -> List<Event> {
+  events = @game.play(move)
+  @memory.watch(events)
+  events
 }
 
 fn Session.computer_turn(edit self, turn: Turn) -> List<Event> {
@@ -49,7 +56,7 @@ fn Session.computer_turn(edit self, turn: Turn) -> List<Event> {
 
   decision = computer.decide(look(@game), @memory)
   if decision.thwarted is some(rival) { Console.print(narration.taunt(turn.seat, rival)) }
-  @game.play(decision.move) catch _ { panic("a computer hamster's move is always allowed") }
+  @play(decision.move) catch _ { panic("a computer hamster's move is always allowed") }
 }
 
 // Asks until the player has made a move. Returns none if they leave instead.
@@ -60,7 +67,7 @@ fn Session.human_turn(edit self, turn: Turn) -> List<Event>? {
     line = try io.read_stdin_line(system.no_limit)
     match commands.parse(line.utf8_lossy()) {
       some(:play(move)) => {
-        return @game.play(move) catch refusal {
+        return @play(move) catch refusal {
           Console.print(narration.explain(refusal))
           continue
         }

@@ -23,7 +23,9 @@ data Choice { food: Food, side: Side, prospect: F64, victim: Seat, harm: F64 }
 
 // It isn't given the game, and can't reach outside, so it knows only what it sees and remembers.
 pub fn decide(sight: Sight, memory: Memory) -> Decision uses nothing {
+  require sight.seat < memory.cheeks.size <= cast.size
   claim sight.invites(result.move)
+  claim never panics except [foods.Run.after, unloading.search, "deep recursion"]
   claim terminates
 
   match sight.task {

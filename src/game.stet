@@ -5,6 +5,7 @@ import ./cage { Cage, Hamster, Seat, unloaded_best, unloaded_in_order }
 import ./cheeks { Cheeks, Side }
 import ./fair_play { is_fair, leaves_the_rest }
 import ./foods { Food }
+import ./unloading
 
 pub const dishes_per_trip = 6
 pub const picks_per_dish = 2  // for each hamster
@@ -214,8 +215,16 @@ pub fn Game.play(edit self, move: Move) -> List<Event> {
   claim succeeds == (old self).allows(move)
   claim if fails { identical(self, old self) }
 
-  // Every game ends, and not before each trip has been made and each cheek emptied.
+  // The search for the best order is left out, as it would overflow on cheeks of absurd size.
+  claim never panics except [
+    foods.Run.after,
+    unloading.search,
+    unloading.best_side,
+    "deep recursion",
+  ]
   claim terminates
+
+  // Every game ends, and not before each trip has been made and each cheek emptied.
   claim if succeeds { @moves_left() < (old self).moves_left() }
   claim if succeeds and @turn() is none { @trip == @trips - 1 and @cage.carried() == 0 }
   claim if succeeds {

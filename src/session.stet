@@ -51,6 +51,8 @@ fn Session.play(edit self, move: Move) -> List<Event> {
 }
 
 fn Session.computer_turn(edit self, turn: Turn) -> List<Event> {
+  proved require @game.turn() == turn
+
   // The computer's move is never refused.
   claim before Game.play(self: game, move: move) { game.allows(move) }
 

@@ -25,6 +25,8 @@ pub spec fn Sight.invites(self, move: Move) -> Bool {
 }
 
 pub fn look(game: Game) -> Sight {
+  proved require game.turn() is not none
+  claim never panics
   claim game.turn() == Turn { seat: result.seat, task: result.task }
   claim every move: Move {
     if result.invites(move) { game.allows(move) }

@@ -6,10 +6,21 @@ import ./foods { Food }
 import ./game { Event }
 
 pub spec fn accounts_for(events: [Event], before: Cage, after: Cage) -> Bool {
-  after.hamsters.size == before.hamsters.size and every seat in 0..before.hamsters.size {
-    every side: Side {
-      replayed(before.cheek(seat, side), seat, side, events) == some(after.cheek(seat, side))
+  after.hamsters.size == before.hamsters.size
+    and every event in events { is_seated(event, before.hamsters.size) }
+    and every seat in 0..before.hamsters.size {
+      every side: Side {
+        replayed(before.cheek(seat, side), seat, side, events) == some(after.cheek(seat, side))
+      }
     }
+}
+
+// True unless the event moves a morsel of a hamster who isn't in the game.
+pub spec fn is_seated(event: Event, hamsters: Int) -> Bool {
+  match event {
+    :picked(seat, _, _) | :grabbed(seat, _, _) | :spilled(seat, _, _) | :unloaded(seat, _) =>
+      seat < hamsters
+    :rolled(_, _, _) | :went_home(_) | :trip_ended(_) => true
   }
 }
 
@@ -19,7 +30,7 @@ pub spec fn replayed(cheek: [Food], seat: Seat, side: Side, events: [Event]) -> 
   after_event(try replayed(cheek, seat, side, events[..events.size - 1]), seat, side, last)
 }
 
-pub spec fn after_event(cheek: [Food], seat: Seat, side: Side, event: Event) -> [Food]? {
+spec fn after_event(cheek: [Food], seat: Seat, side: Side, event: Event) -> [Food]? {
   match event {
     :picked(who, food, into) | :grabbed(who, food, into) if who == seat and into == side =>
       cheek + [food]
@@ -70,5 +81,14 @@ proof fn replays_join(
 
   if second.size > 0 {
     replays_join(cheek, between, seat, side, first, second[..second.size - 1])
+  }
+}
+
+pub proof fn replays_part(cheek: [Food], seat: Seat, side: Side, events: [Event], done: Int) {
+  require replayed(cheek, seat, side, events) is not none, 0 <= done <= events.size
+  claim replayed(cheek, seat, side, events[..done]) is not none
+
+  if done < events.size {
+    replays_part(cheek, seat, side, events[..events.size - 1], done)
   }
 }

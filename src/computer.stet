@@ -25,6 +25,7 @@ data Choice { food: Food, side: Side, prospect: F64, victim: Seat, harm: F64 }
 pub fn decide(sight: Sight, memory: Memory) -> Decision uses nothing {
   require sight.seat < memory.cheeks.size <= cast.size
   claim sight.invites(result.move)
+  claim if result.thwarted is some(rival) { rival < memory.cheeks.size }
   claim never panics except [foods.Run.after, unloading.search, "deep recursion"]
   claim terminates
 
@@ -48,7 +49,9 @@ fn choose(sight: Sight, remembered: [Cheeks], character: Character) -> Decision 
 
 // Lists the ways to take a morsel that are better than taking none.
 fn worthwhile_choices(sight: Sight, remembered: [Cheeks], caution: F64) -> List<Choice> {
-  claim every choice in result { sight.offered.has(choice.food) }
+  claim every choice in result {
+    sight.offered.has(choice.food) and choice.victim < remembered.size
+  }
 
   mine = remembered[sight.seat]
   is_short_of_room = mine.size() + sight.picks_left > 2 * comfortable_size

@@ -1,5 +1,5 @@
 // What a computer hamster knows about everyone's cheeks, just from watching the game.
-import ./account { after_event, replayed }
+import ./account { is_seated, replayed, replays_part }
 import ./cage { Cage }
 import ./cheeks { Cheeks, Side }
 import ./game { Event }
@@ -13,24 +13,35 @@ pub spec fn Memory.matches(self, cage: Cage) -> Bool {
     and every seat, cheeks in @cheeks { cheeks == cage.hamsters[seat].cheeks }
 }
 
-pub fn Memory.watch(edit self, events: [Event]) {
-  claim @cheeks.size == (old @cheeks).size
-  claim every seat, cheeks in @cheeks {
+// True if these events could have happened to the cheeks as they're remembered.
+spec fn Memory.can_follow(self, events: [Event]) -> Bool {
+  every event in events { is_seated(event, @cheeks.size) } and every seat, cheeks in @cheeks {
+    every side: Side { replayed(cheeks.on(side), seat, side, events) is not none }
+  }
+}
+
+spec fn Memory.has_followed(self, before: Memory, events: [Event]) -> Bool {
+  @cheeks.size == before.cheeks.size and every seat, cheeks in @cheeks {
     every side: Side {
-      if replayed((old @cheeks)[seat].on(side), seat, side, events) is some(held) {
-        cheeks.on(side) == held
-      }
+      replayed(before.cheeks[seat].on(side), seat, side, events) == some(cheeks.on(side))
     }
   }
+}
+
+pub fn Memory.watch(edit self, events: [Event]) {
+  proved require @can_follow(events)
+  claim @has_followed(old self, events)
+  claim never panics
 
   for at, event in events {
-    invariant @cheeks.size == (old @cheeks).size
-    invariant every seat, cheeks in @cheeks {
+    invariant @has_followed(old self, events[..at])
+
+    prove every seat, cheeks in old @cheeks {
       every side: Side {
-        if replayed((old @cheeks)[seat].on(side), seat, side, events[..at]) is some(held) {
-          cheeks.on(side) == held
-        }
+        replayed(cheeks.on(side), seat, side, events[..at + 1]) is not none
       }
+    } by {
+      replays_part(cheeks.on(side), seat, side, events, at + 1)
     }
 
     @note(event)
@@ -38,14 +49,9 @@ pub fn Memory.watch(edit self, events: [Event]) {
 }
 
 fn Memory.note(edit self, event: Event) {
-  claim @cheeks.size == (old @cheeks).size
-  claim every seat, cheeks in @cheeks {
-    every side: Side {
-      if after_event((old @cheeks)[seat].on(side), seat, side, event) is some(held) {
-        cheeks.on(side) == held
-      }
-    }
-  }
+  proved require @can_follow([event])
+  claim @has_followed(old self, [event])
+  claim never panics
 
   match event {
     :picked(seat, food, side) | :grabbed(seat, food, side) => @cheeks[seat].push(side, food)
@@ -56,6 +62,8 @@ fn Memory.note(edit self, event: Event) {
 }
 
 fn forget(edit cheeks: Cheeks, unloaded: [Side]) {
+  proved require every side: Side { unloaded.count_of(side) <= cheeks.on(side).size }
+  claim never panics
   claim cheeks.left.is_prefix_of((old cheeks).left)
     and cheeks.right.is_prefix_of((old cheeks).right)
   claim cheeks.left.size == (old cheeks).left.size - unloaded.count_of(:left)

@@ -4,10 +4,12 @@ import system
 import ./board
 import ./commands
 import ./computer
+import ./foods
 import ./game { Event, Game, Move, Turn }
 import ./memory { Memory }
 import ./narration
 import ./sight { look }
+import ./unloading
 
 const help: Str = embed "help.txt"
 
@@ -55,6 +57,12 @@ fn Session.computer_turn(edit self, turn: Turn) -> List<Event> {
 
   // The computer's move is never refused.
   claim before Game.play(self: game, move: move) { game.allows(move) }
+  claim never panics except [
+    foods.Run.after,
+    unloading.search,
+    unloading.best_side,
+    "deep recursion",
+  ]
 
   decision = computer.decide(look(@game), @memory)
   if decision.thwarted is some(rival) { Console.print(narration.taunt(turn.seat, rival)) }

@@ -78,6 +78,7 @@ spec fn is_served(dish: Int, trip: Int) -> Bool {
 }
 
 pub fn Game.new(hamsters: HamsterCount, trips: TripCount, seed: Int) -> Game {
+  claim result.cage.hamsters.size == hamsters and result.trips == trips and result.trip == 0
   claim every hamster in result.cage.hamsters { hamster.cheeks.size() == 0 }
   claim result.moves_left() <= trips * most_moves_per_trip
 
@@ -227,6 +228,12 @@ pub fn Game.play(edit self, move: Move) -> List<Event> {
   // Every game ends, and not before each trip has been made and each cheek emptied.
   claim if succeeds { @moves_left() < (old self).moves_left() }
   claim if succeeds and @turn() is none { @trip == @trips - 1 and @cage.carried() == 0 }
+  claim @trips == old @trips
+  claim @trip == old @trip or (@trip == old @trip + 1 and @cage.carried() == 0)
+
+  // Nobody is asked for a move when they have nothing to do.
+  claim if succeeds and @turn() is some(next) { not @is_idle(next) }
+
   claim if succeeds {
     (old self).turn() is some(turn) and is_fair(old @cage, @cage, turn, move, old @trip)
   }
@@ -265,6 +272,9 @@ pub fn Game.play(edit self, move: Move) -> List<Event> {
 // Skips the turns that have nothing to do, and returns the trip's ending if that was all of them.
 fn Game.move_on(edit self) -> Event? {
   claim identical(@cage, old @cage)
+  claim @trips == old @trips
+  claim @trip == old @trip or (@trip == old @trip + 1 and @cage.carried() == 0)
+  claim if @turn() is some(next) { not @is_idle(next) }
   claim result is none | some(:trip_ended(_))
   claim @moves_left() <= (old self).moves_left()
   claim if (old self).turn() is some(turn) and (old self).is_idle(turn) {

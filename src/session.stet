@@ -30,6 +30,7 @@ pub fn Session.new(take game: Game, humans: Size, open_cheeks: Bool) -> Session 
 pub fn Session.run(edit self) {
   var heading = ""
   while @game.turn() is some(turn) {
+    spec moves_left = @game.moves_left()
     latest = board.heading(@game, turn)
     if latest != heading { Console.print(latest) }
     heading = latest
@@ -40,6 +41,8 @@ pub fn Session.run(edit self) {
       return
     }
 
+    // Each time around makes a move, so this loop ends with the game.
+    prove @game.moves_left() < moves_left
     for event in events { Console.print(narration.tell(event, @game)) }
   }
 

@@ -1,6 +1,7 @@
 test "a morsel goes from dish to cheek, back to the dish, and on to a rival's burrow" {
-  var cage = Cage([[:corn, :pea, :corn]], hamsters: 2, trips: 1)
+  var cage = Cage([[:corn, :pea, :nut, :corn]], hamsters: 2, trips: 1)
   cage.tuck(0, :left, 0, :corn)
+  cage.tuck(0, :left, 0, :nut)
   cage.tuck(0, :left, 0, :pea)
   expect cage.dishes == [[:corn]]
 
@@ -8,7 +9,7 @@ test "a morsel goes from dish to cheek, back to the dish, and on to a rival's bu
   cage.tuck(1, :right, 0, :pea)
   expect cage.unload(1, :right, 0) == :pea
   expect cage.dishes == [[:corn]]
-  expect cage.hamsters[0] == Hamster { cheeks: Cheeks([:corn]), burrow: [[]] }
+  expect cage.hamsters[0] == Hamster { cheeks: Cheeks([:corn, :nut]), burrow: [[]] }
   expect cage.hamsters[1] == Hamster { cheeks: Cheeks(), burrow: [[:pea]] }
 }
 

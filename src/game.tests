@@ -144,3 +144,124 @@ test "the win goes to the best total over all trips, and not to the best trip" {
   expect game.cage.hamsters.map(hamster => hamster.points()) == [3 + 0, 1 + 3]
   expect game.turn() is none and game.leaders() == [1]
 }
+
+// Follows README.md's rules as nested loops, with no queue of turns and none of the game's helpers.
+// It makes random moves that are allowed, and expects each turn and event in its place.
+type Referee {
+  game: Game,
+  dishes: List<List<Food>>,
+  cheeks: List<[List<Food>; 2]>,
+  die: Rng,
+  whim: Rng,
+  home: List<Seat> = [],
+}
+
+fn Referee.run_trip(edit self, trip: Size) {
+  hamsters = @cheeks.size
+  @home.clear()
+  for course in 0..6 {
+    for pick in 0..2 * hamsters {
+      seat = (trip + course + pick) % hamsters
+      if not @home.has(seat) { @pick(seat, 6 * trip + course) }
+    }
+  }
+
+  for seat in 0..hamsters { @unload(seat, trip) }
+  expect @game.cage.dishes == @dishes
+}
+
+// Leaves out the end of a trip, which comes with whichever move happens to be its last.
+fn Referee.play(edit self, seat: Seat, task: Task, move: Move) -> List<Event> {
+  expect @game.turn() == Turn { seat, task }
+  trip = @game.trip
+  var events = @game.play(move)
+  if @game.trip != trip or @game.turn() is none { expect events.pop() == :trip_ended(trip) }
+  events
+}
+
+fn Referee.tuck(edit self, seat: Seat, dish: Size, food: Food) -> Side {
+  side = Side.all[@whim.below(2)]
+  at = @dishes[dish].find(food) else panic("the dish has this food")
+  @cheeks[seat][Int(side)].push(@dishes[dish].remove(at))
+  side
+}
+
+fn Referee.strain(self, seat: Seat) -> Int {
+  (left, right) = (@cheeks[seat][0].size, @cheeks[seat][1].size)
+  [left - 4, right - 4, left - right - 2, right - left - 2].sum(excess => max(excess, 0))
+}
+
+fn Referee.pick(edit self, seat: Seat, dish: Size) {
+  if @whim.below(15) == 0 {
+    expect @play(seat, :pick(dish), :go_home) == [:went_home(seat)]
+    @home.push(seat)
+    return
+  }
+
+  expect @dishes[dish].size >= 2  // Even the last picker has a choice.
+  food = @dishes[dish][@whim.below(@dishes[dish].size)]
+  side = @tuck(seat, dish, food)
+  var expected: List<Event> = [:picked(seat, food, side)], spilled = List<Food>()
+  if @strain(seat) > 0 {
+    roll = @die.between(1, 6)
+    expected.push(:rolled(seat, roll, @strain(seat)))
+    is_spill = roll <= @strain(seat)
+    while is_spill and @strain(seat) > 0 {
+      from: Side = if @cheeks[seat][1].size > @cheeks[seat][0].size { :right } else { :left }
+      lost = @cheeks[seat][Int(from)].pop() else panic("the fuller cheek has a morsel")
+      @dishes[dish].push(lost)
+      spilled.push(lost)
+      expected.push(:spilled(seat, lost, from))
+    }
+  }
+
+  expect @play(seat, :pick(dish), :tuck(food, side)) == expected
+  for distance in 1..@cheeks.size {
+    rival = (seat + distance) % @cheeks.size
+    if not @home.has(rival) and not spilled.is_empty() { @grab(rival, dish, edit spilled) }
+  }
+}
+
+fn Referee.grab(edit self, seat: Seat, dish: Size, edit spilled: List<Food>) {
+  for food in Food.all.filter(food => not spilled.has(food)) {
+    expect @game.play(:tuck(food, :left)) fails :not_offered(food)
+  }
+
+  if @whim.below(3) == 0 {
+    expect @play(seat, :grab(dish), :pass) == []
+    return
+  }
+
+  food = spilled.remove(@whim.below(spilled.size))
+  side = @tuck(seat, dish, food)
+  expect @play(seat, :grab(dish), :tuck(food, side)) == [:grabbed(seat, food, side)]
+}
+
+fn Referee.unload(edit self, seat: Seat, trip: Size) {
+  var pile = List<Food>()
+  while @cheeks[seat].any(cheek => not cheek.is_empty()) {
+    side = Side.all[@whim.below(2)]
+    pile.push(@cheeks[seat][Int(side)].pop() else continue)
+    expect @play(seat, :unload, :unload(side)) == [:unloaded(seat, [side])]
+  }
+
+  expect @game.cage.hamsters[seat].burrow[trip] == pile
+}
+
+test "a whole game agrees with a plain referee" (
+  hamsters: HamsterCount,
+  trips: TripCount,
+  seed: Int,
+) {
+  game = Game(hamsters, trips, seed)
+  var referee = Referee {
+    game,
+    dishes: game.cage.dishes,
+    cheeks: List.filled(hamsters, [List<Food>(), List<Food>()]),
+    die: game.die,
+    whim: random.stream(seed, 1),
+  }
+
+  for trip in 0..trips { referee.run_trip(trip) }
+  expect referee.game.turn() is none
+}

@@ -1,4 +1,4 @@
-import ./game { Move }
+import ./game { Move, Turn }
 
 test "runs are written in the order that they came" {
   expect runs([:corn, :corn, :pea, :corn]) == "corn x2, pea, corn"
@@ -33,4 +33,25 @@ test "a roll that equals the strain is told as a spill" {
   game = Game(2, 1, seed: 1)
   expect tell(:rolled(0, 2, 2), game).ends_with("Splutter!")
   expect tell(:rolled(0, 3, 2), game).ends_with("They hold.")
+}
+
+test "the scoreboard tells each total from the trip's own score, and the verdict names the winner" {
+  var game = Game(2, 2, seed: 1), told = ""
+  for _ in 0..2 {
+    while game.turn() is some(Turn { seat, task: :pick(dish) }) {
+      is_hungry = seat == 1 and game.cage.hamsters[seat].cheeks.size() == 0
+      _ = game.play(if is_hungry { :tuck(game.cage.dishes[dish][0], :left) } else { :go_home })
+    }
+
+    for event in game.play(:unload_best) { told = tell(event, game) }
+  }
+
+  expect told == """
+
+    === Scores after trip 2 ===
+             total  trip
+      Pip        0    +0  nothing
+      Mabel      2    +1  {game.cage.hamsters[1].burrow[1][0].name}
+    """
+  expect verdict(game).starts_with("Mabel wins")
 }

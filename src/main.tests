@@ -33,6 +33,26 @@ test "a mistake or a request for help doesn't cost the turn" with scenarios {
   })
 }
 
+test "a person grabs a spill, and is told why a move is refused" with scenarios {
+  with_game(() => {
+    // Pip spills the corn on the sixth pick.
+    picks = "al\nbl\ncl\nsl\nal\ncl\n"
+    played = run_command(duel, input: picks + "home\npl\ncr\nhome\nhome\npass\nr\nauto\nauto\n")
+    for reply in [
+      "Mabel, grab one for free? (FOOD left, FOOD right, pass)",
+      "There's a spill. Name a spilled food and a cheek, or type pass.",
+      "There's no pea to take.",
+      "Mabel grabs the spilled corn, and tucks it in on the right!",
+      "You're at the burrow. Type left, right or auto.",
+      "Your right cheek is empty.",
+    ] {
+      expect played.stdout.lines().has(reply)
+    }
+
+    expect played.exit_code == 0 and played.stdout.ends_with("all winter.\n")
+  })
+}
+
 test "each question is shown before its answer is awaited" with scenarios {
   with_game(() => {
     process = start_command(duel)

@@ -14,4 +14,10 @@ tail -n 1 out | grep -Eq 'wins|share the win'
 grep -q 'remembers what Pip is saving' out
 tail -n 1 out | grep -Eq '^(Mabel|Gus|Tilly) '
 
+# A folder can't be read as input.
+status=0
+"$PROGRAM" < . > out 2> err || status=$?
+test "$status" -eq 1
+grep -q '^cheeks: ' err
+
 "$PROGRAM" --help | grep -q usage

@@ -57,31 +57,6 @@ pub proof fn accounts_join(
 ) {
   require accounts_for(first, before, between), accounts_for(second, between, after)
   claim accounts_for(first + second, before, after)
-
-  prove every seat in 0..before.hamsters.size {
-    every side: Side {
-      replayed(before.cheek(seat, side), seat, side, first + second)
-        == some(after.cheek(seat, side))
-    }
-  } by {
-    replays_join(before.cheek(seat, side), between.cheek(seat, side), seat, side, first, second)
-  }
-}
-
-proof fn replays_join(
-  cheek: [Food],
-  between: [Food],
-  seat: Seat,
-  side: Side,
-  first: [Event],
-  second: [Event],
-) {
-  require replayed(cheek, seat, side, first) == some(between)
-  claim replayed(cheek, seat, side, first + second) == replayed(between, seat, side, second)
-
-  if second.size > 0 {
-    replays_join(cheek, between, seat, side, first, second[..second.size - 1])
-  }
 }
 
 pub proof fn replays_part(cheek: [Food], seat: Seat, side: Side, events: [Event], done: Int) {

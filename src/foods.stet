@@ -13,8 +13,6 @@ pub fn sorted(morsels: [Food]) -> List<Food> {
 pub proof fn sorting_hides_order(these: [Food], those: [Food]) {
   require is_permutation(these, those)
   claim sorted(these) == sorted(those)
-
-  permutation_sorted(sorted(these), sorted(those), (a, b) => Int(a) < Int(b))
 }
 
 // Matching morsels in a row. Before the first morsel, there's no food and the length is 0.

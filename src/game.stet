@@ -119,11 +119,6 @@ fn turns_of_trip(hamsters: Size, trip: Size) -> List<Turn> {
 
     dish = trip * dishes_per_trip + course
     for pick in 0..hamsters * picks_per_dish {
-      invariant turns.size == course * hamsters * picks_per_dish + pick
-      invariant every turn in turns {
-        turn.seat < hamsters and turn.task is :pick(at) and is_served(at, trip)
-      }
-
       turns.push(Turn { seat: (trip + course + pick) % hamsters, task: :pick(dish) })
     }
   }
@@ -170,7 +165,6 @@ pub fn Game.leaders(self) -> List<Seat> {
 
     invariant leaders.is_empty() == every other in points[..seat] { other != points.max() }
 
-    prove (total == points.max()) == is_unbeaten(@cage.hamsters, seat)
     if total == points.max() { leaders.push(seat) }
   }
 
@@ -260,7 +254,6 @@ pub fn Game.play(edit self, move: Move) -> List<Event> {
     else => fail Refusal.not_now(task)
   }
 
-  prove accounts_for(events, old @cage, @cage)
   if @move_on() is some(ending) {
     proof accounts_join(events, [ending], old @cage, @cage, @cage)
     events.push(ending)
@@ -286,7 +279,6 @@ fn Game.move_on(edit self) -> Event? {
   while @turn() is some(next) and @has_nothing_to_do(next) {
     decreases @turns.size
     invariant identical(self, old self) or @moves_left() < (old self).moves_left()
-    invariant @turns.size <= (old @turns).size
 
     @end_turn()
   }
@@ -360,10 +352,10 @@ fn Game.spill(edit self, seat: Seat, dish: Size) -> List<Event> {
   @spilled.clear()
   while @cage.hamsters[seat].cheeks.strain() > 0 {
     decreases @cage.carried()
-    invariant @cage.carried() <= (old @cage).carried()
-    invariant accounts_for(events, old @cage, @cage)
+
+    // So far, morsels have only left this hamster's cheeks, from the outside, for this dish.
     invariant only_spills(old @cage, @cage, seat, dish)
-    invariant every hamster in @cage.hamsters { hamster.burrow.size == @trips }
+    invariant accounts_for(events, old @cage, @cage)
     invariant @cage.dishes[dish] == (old @cage).dishes[dish] + @spilled
 
     side = @cage.hamsters[seat].cheeks.fuller_side()

@@ -70,8 +70,6 @@ fn forget(edit cheeks: Cheeks, unloaded: [Side]) {
   claim cheeks.right.size == (old cheeks).right.size - unloaded.count_of(:right)
 
   for at, side in unloaded {
-    invariant cheeks.left.is_prefix_of((old cheeks).left)
-      and cheeks.right.is_prefix_of((old cheeks).right)
     invariant cheeks.left.size == (old cheeks).left.size - unloaded[..at].count_of(:left)
     invariant cheeks.right.size == (old cheeks).right.size - unloaded[..at].count_of(:right)
 

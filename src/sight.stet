@@ -78,12 +78,8 @@ pub proof fn nothing_hidden_is_seen(one: Game, other: Game) {
   require look_alike(one, other)
   claim look(one) == look(other)
 
-  prove every turn in one.turns { one.is_idle(turn) == other.is_idle(turn) }
-
   filter_same(one.turns[1..], turn => not one.is_idle(turn), turn => not other.is_idle(turn))
-  prove one.later_turns() == other.later_turns()
 
-  sorting_hides_order(one.spilled, other.spilled)
   if one.turns[0].task is :pick(dish) | :grab(dish) {
     sorting_hides_order(one.cage.dishes[dish], other.cage.dishes[dish])
     sorting_hides_order(one.dish_after(dish) else [], other.dish_after(dish) else [])

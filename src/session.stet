@@ -58,6 +58,9 @@ fn Session.play(edit self, move: Move) -> List<Event> {
 fn Session.computer_turn(edit self, turn: Turn) -> List<Event> {
   proved require @game.turn() == turn
 
+  // The computer is shown what a player sees, and nothing more is slipped into its sight.
+  claim before computer.decide(sight, _) { sight == look(old @game) }
+
   // The computer's move is never refused.
   claim before Game.play(self: game, move: move) { game.allows(move) }
   claim never panics except [

@@ -32,14 +32,34 @@ This is `tmp/main --seed 12`, after `apple left` and `corn left`. The outermost 
 A game has one trip for each hamster, and the most points wins. `help` and `quit` work at any question.
 
 ## What's proved
-- Only the outermost morsel in a cheek can be unloaded or spilled.
-- Automatic unloading empties both cheeks, and no other order would have scored more, even if you began by hand.
+**Moves**
+- Only the outermost morsel in a cheek can be unloaded or spilled. A pick or a grab goes in outermost, and whatever stays in a cheek keeps its order.
+- A move changes no other hamster's cheeks or burrow, no other trip's pile, and no dish but the one in play.
 - No move loses, copies or changes a morsel: dishes, cheeks and burrows together always hold as much of each food as was dealt.
-- Cheeks that are neither lopsided nor overfull never spill.
-- A move that's refused changes nothing.
-- A trip's haul is scored by the rule above.
+- Cheeks that are neither lopsided nor overfull never spill, and nor does a grab.
+- A move is refused only if it's the wrong kind for the turn, the food isn't on offer, the cheek is empty or the game is over. Then it's always refused, and changes nothing.
 
-The proofs don't rule out a crash.
+**Scores**
+- Automatic unloading empties both cheeks, outermost morsels first, in the order that it reports. No other order would have scored more, even if you began by hand.
+- A trip's haul is scored by the rule above, and a hamster's total is the sum of its trips.
+- The winners are just those whose total nobody beats, and there's always at least one.
+
+**The end**
+- Every game ends, after at most 388 moves for each trip, however everyone plays. Refused moves don't count, so a person can still stall.
+- No trip is skipped, and none ends with food in a cheek.
+
+**The computer**
+- Its memory always matches the real cheeks, and is worked out from the moves' events.
+- Besides that memory, it gets only the morsels on offer, the trip's next dish and the turns to come. What it gets is the same whatever the die will roll, whatever the later dishes hold, and however a dish is shuffled.
+- It always finds a move, and that move is never refused.
+
+**Crashes**
+- Making a move, and a computer hamster's choice of one, can't crash outside the search for the best unloading order. That search is proved to end, but not to stay within the stack or the range of its numbers. Nothing rules out a crash in dealing, adding up scores, reading a command or printing the board and the events, or running out of memory.
 
 ## What's only tested
-The deal, the order of turns, the odds of a spill, who may grab, who wins, and that games end. That the computer's memory matches the real cheeks, that it sees no more than a player does, and that its moves are allowed and sensible. Reading commands, and all that's printed.
+- The deal, the order of turns, the odds of a spill, how much spills and from which cheek, and who may grab what. Apart from the deal, whole games are compared with a plain referee.
+- That the screen shows a person every event, and every dish that the computer sees. The proofs stop before anything is put into words, so the printed scores, the winner's name and the reason for a refusal are only tested too.
+- That the computer plays sensibly.
+- Reading commands and options.
+
+The ranges of the options are checked at run time, and so is any index or sum that isn't proved safe. One that failed would stop the game rather than give a wrong answer.

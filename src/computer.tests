@@ -42,6 +42,13 @@ test "it grabs a morsel that it can use, and saves its room otherwise" {
   expect choose(sight, [Cheeks([:nut])], mabel).move == :pass
 }
 
+// Gus met this in `--humans 0 --seed 24`.
+test "with no picks left, it grabs a free point however full its cheeks are" {
+  mine = Cheeks([:pea, :berry, :seed, :seed, :apple], [:apple, :apple, :apple, :berry])
+  sight = Sight { seat: 0, task: :grab(5), offered: [:nut, :nut], picks_left: 0 }
+  expect choose(sight, [mine], cast[each(0..4)]).move is :tuck(:nut, _)
+}
+
 // Plays a game to its end, which fails if a move is refused. `first_seat` may overrule the computer
 // on that seat's picks.
 fn play_out(edit game: Game, first_seat: fn(Cheeks, [Food]) -> Move?) {

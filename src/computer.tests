@@ -1,7 +1,11 @@
-import ./game { Game, Turn }
+import ./game { Game, Task, Turn }
 import ./sight { look }
 
 const mabel = cast[1]
+
+type Mouthful = List<Food> where it.size <= 7
+type Helping = List<Food> where 1 <= it.size <= 9
+type PicksLeft = Size where it < 12
 
 test "it adds to its own run" {
   sight = Sight { seat: 1, task: :pick(0), offered: [:apple, :corn, :pea] }
@@ -42,11 +46,30 @@ test "it grabs a morsel that it can use, and saves its room otherwise" {
   expect choose(sight, [Cheeks([:nut])], mabel).move == :pass
 }
 
-// Gus met this in `--humans 0 --seed 24`.
 test "with no picks left, it grabs a free point however full its cheeks are" {
   mine = Cheeks([:pea, :berry, :seed, :seed, :apple], [:apple, :apple, :apple, :berry])
   sight = Sight { seat: 0, task: :grab(5), offered: [:nut, :nut], picks_left: 0 }
   expect choose(sight, [mine], cast[each(0..4)]).move is :tuck(:nut, _)
+}
+
+test "it never turns down a morsel that can cost it nothing" (
+  left: Mouthful,
+  right: Mouthful,
+  offered: Helping,
+  picks_left: PicksLeft,
+) {
+  mine = Cheeks(left, right)
+  task = each(Task.pick(0), Task.grab(0))
+  is_free = if task is :grab(_) {
+    picks_left == 0 or mine.size() + 1 + picks_left <= 8  // No later pick goes short of room.
+  } else {
+    Side.all.any(side => mine.with_morsel(side, :nut).strain() == 0)
+  }
+
+  sight = Sight { seat: 0, task, offered, picks_left }
+  if is_free {
+    expect choose(sight, [mine], cast[each(0..4)]).move is :tuck(_, _)
+  }
 }
 
 // Plays a game to its end, which fails if a move is refused. `first_seat` may overrule the computer

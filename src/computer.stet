@@ -54,7 +54,8 @@ fn worthwhile_choices(sight: Sight, remembered: [Cheeks], caution: F64) -> List<
   }
 
   mine = remembered[sight.seat]
-  is_short_of_room = mine.size() + sight.picks_left > 2 * comfortable_size
+  room = max(2 * comfortable_size - mine.size(), 0)
+  is_short_of_room = sight.picks_left > room
   threshold = if sight.task is :grab(_) and is_short_of_room { worth_of_room } else { 0.0 }
 
   var choices = List<Choice>()

@@ -19,6 +19,21 @@ test "it takes the morsel that would have joined a rival's run, even a buried on
   expect decision.move is :tuck(:corn, _) and decision.thwarted == 0
 }
 
+test "it doesn't gloat over a pick that it liked as well as any other" {
+  sight = Sight {
+    seat: 1,
+    task: :pick(0),
+    offered: [:berry, :nut, :seed],
+    next_dish: [:berry, :corn, :corn, :nut, :pea],
+    waiting: [0],
+    picks_left: 10,
+  }
+
+  // The berry and the nut both start a run, and the next dish has one more of each.
+  decision = choose(sight, [Cheeks([:nut]), Cheeks([:corn])], mabel)
+  expect decision.move is :tuck(:nut, _) and decision.thwarted is none
+}
+
 test "it doesn't block a rival who has no pick left at this dish" {
   remembered = [Cheeks([:corn, :corn], [:corn]), Cheeks([:pea])]
   decision =

@@ -1,4 +1,4 @@
-import ./game { Game, Task, Turn }
+import ./game { Game, HamsterCount, Task, Turn }
 import ./sight { look }
 
 const mabel = cast[1]
@@ -32,6 +32,18 @@ test "it doesn't gloat over a pick that it liked as well as any other" {
   // The berry and the nut both start a run, and the next dish has one more of each.
   decision = choose(sight, [Cheeks([:nut]), Cheeks([:corn])], mabel)
   expect decision.move is :tuck(:nut, _) and decision.thwarted is none
+}
+
+test "a hamster whose spite is only enough to break ties never gloats" (
+  hamsters: HamsterCount,
+  seed: Int,
+) {
+  var game = Game(hamsters, 1, seed), memory = Memory(hamsters)
+  while game.turn() is some(turn) and turn.task is not :unload {
+    decision = choose(look(game), memory.cheeks, Character { ..cast[turn.seat], spite: 0.000_001 })
+    expect decision.thwarted is none
+    memory.watch(game.play(decision.move))
+  }
 }
 
 test "it doesn't block a rival who has no pick left at this dish" {

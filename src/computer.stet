@@ -40,12 +40,15 @@ fn choose(sight: Sight, remembered: [Cheeks], character: Character) -> Decision 
   best = choices.max_by(choice => choice.prospect + character.spite * choice.harm)
     else return Decision { move: if sight.task is :grab(_) { :pass } else { :go_home } }
 
-  is_spiteful = choices.any(choice => choice.prospect > best.prospect)
+  is_spiteful = choices.any(choice => is_more(choice.prospect, best.prospect))
   Decision {
     move: :tuck(best.food, best.side),
     thwarted: if is_spiteful { best.victim } else { none },
   }
 }
+
+// Estimates that are really equal can differ in their last digits, from the order of their sums.
+fn is_more(points: F64, than: F64) -> Bool { points > than + 0.000_000_001 }
 
 // Lists the ways to take a morsel that are better than taking none.
 fn worthwhile_choices(sight: Sight, remembered: [Cheeks], caution: F64) -> List<Choice> {
@@ -71,7 +74,7 @@ fn worthwhile_choices(sight: Sight, remembered: [Cheeks], caution: F64) -> List<
         expected_gain(mine, fuller, caution)
       }
 
-      if gain <= threshold { continue }
+      if not is_more(gain, threshold) { continue }
       choices.push(Choice {
         food,
         side,
@@ -133,7 +136,7 @@ fn worst_harm(sight: Sight, rest: [Food], remembered: [Cheeks]) -> (Seat, F64) {
     turns = sight.waiting.count(seat => seat == rival)
     if rival == sight.seat or turns == 0 { continue }
     harm = best_haul(cheeks, sight.offered, turns) - best_haul(cheeks, rest, turns)
-    if harm > worst { (victim, worst) = (rival, harm) }
+    if is_more(harm, worst) { (victim, worst) = (rival, harm) }
   }
 
   (victim, worst)

@@ -19,6 +19,32 @@ test "it takes the morsel that would have joined a rival's run, even a buried on
   expect decision.move is :tuck(:corn, _) and decision.thwarted == 0
 }
 
+test "it grabs a spilled morsel that would have joined the next grabber's run" {
+  remembered = [
+    Cheeks([:berry, :nut, :nut, :apple], [:berry, :berry]),
+    Cheeks([:corn, :seed, :nut], [:corn, :corn, :corn]),
+  ]
+  sight = Sight { seat: 0, task: :grab(0), offered: [:corn], waiting: [1], picks_left: 6 }
+  decision = choose(sight, remembered, cast[each(0..4)])
+  expect decision.move is :tuck(:corn, _) and decision.thwarted == 1
+}
+
+test "it knows that a rival's grab is safe, however strained their cheeks are" {
+  remembered = [Cheeks([:pea]), Cheeks(List.filled(7, Food.corn))]
+  sight = Sight { seat: 0, task: :grab(0), offered: [:corn, :pea], waiting: [1] }
+  expect choose(sight, remembered, cast[each(0..4)]).move is :tuck(:corn, _)
+}
+
+test "it risks a spill to spoil a rival's long run, where it would otherwise go home" {
+  mine = Cheeks([:apple, :pea, :pea, :pea, :pea], [:nut, :seed, :nut, :nut, :nut])
+  remembered = [mine, Cheeks(List.filled(4, Food.corn), List.filled(3, Food.corn))]
+  sight = Sight { seat: 0, task: :pick(0), offered: [:berry, :corn] }
+  expect choose(sight, remembered, mabel).move == :go_home
+
+  decision = choose(Sight { ..sight, waiting: [1] }, remembered, mabel)
+  expect decision.move is :tuck(:corn, _) and decision.thwarted == 1
+}
+
 test "it doesn't gloat over a pick that it liked as well as any other" {
   sight = Sight {
     seat: 1,

@@ -45,6 +45,24 @@ test "it risks a spill to spoil a rival's long run, where it would otherwise go 
   expect decision.move is :tuck(:corn, _) and decision.thwarted == 1
 }
 
+test "with enough spite, it always takes the one morsel that a rival could safely add to a run" (
+  left: Mouthful,
+  right: Mouthful,
+  saved: Mouthful,
+  others: Helping,
+  picks_left: PicksLeft,
+) {
+  // Corn is all that this rival holds, so any other food is worth just a point to them.
+  rival = Cheeks(List.filled(saved.size, Food.corn), [:corn])
+  task = each(Task.pick(0), Task.grab(0))
+  if task is :pick(_) and rival.with_morsel(:right, :corn).strain() > 0 { return }
+
+  offered = others.filter(food => food != :corn) + [Food.corn]
+  sight = Sight { seat: 0, task, offered, waiting: [1], picks_left }
+  decision = choose(sight, [Cheeks(left, right), rival], Character { ..mabel, spite: 1000.0 })
+  expect decision.move is :tuck(:corn, _)
+}
+
 test "it doesn't gloat over a pick that it liked as well as any other" {
   sight = Sight {
     seat: 1,

@@ -23,6 +23,7 @@
 - At a pick or a grab, I see the dish in play and the next one of the same trip. The computer sees just the same.
 - Going home is always safe. Everyone unloads once the picking is over, and nothing spills while unloading.
 - Hamsters who tie for the most points share the win.
-- Under the computer, Mabel blocks most readily, Gus takes the most risks and Tilly the fewest. A hamster gloats only when blocking made it give up a pick that it liked better.
+- The computer weighs a block at every pick and grab, so it may take a morsel that it doesn't want, rather than pass or go home. It leaves one if the block would cost it too much.
+- Under the computer, Mabel blocks most readily, Gus takes the most risks and Tilly the fewest. A hamster gloats only when blocking made it give up a move that it liked better.
 - A seed and the same moves repeat a game.
 - `quit`, or the end of the input, leaves the game with no winner and exit code 0. A bad option exits with 2, and input that can't be read with 1.

@@ -3,7 +3,7 @@ import ./cage { Seat }
 import ./cast { Character, cast }
 import ./cheeks { Cheeks, Side, comfortable_size }
 import ./foods { Food }
-import ./game { Move, die_faces, spilling_rolls }
+import ./game { Move, Task, die_faces, spilling_rolls }
 import ./memory { Memory }
 import ./sight { Sight }
 import ./unloading { best_score }
@@ -15,11 +15,13 @@ const odds_in_sight = 0.25
 // Roughly what a later pick would score, if a grab didn't take up its room.
 const worth_of_room = 1.5
 
-// `thwarted` is the rival for whose sake the hamster passed over the food that it liked best.
+// `thwarted` is the rival for whose sake the hamster passed over the move that it liked best.
 pub data Decision { move: Move, thwarted: Seat? = none }
 
 // The prospect is in points for the hamster itself, and the harm in points that the victim loses.
-data Choice { food: Food, side: Side, prospect: F64, victim: Seat, harm: F64 }
+// `is_wanted` is false if the hamster would rather go without, and only the harm makes it
+// worthwhile.
+data Choice { food: Food, side: Side, prospect: F64, is_wanted: Bool, victim: Seat, harm: F64 }
 
 // It isn't given the game, and can't reach outside, so it knows only what it sees and remembers.
 pub fn decide(sight: Sight, memory: Memory) -> Decision uses nothing {
@@ -36,11 +38,12 @@ pub fn decide(sight: Sight, memory: Memory) -> Decision uses nothing {
 }
 
 fn choose(sight: Sight, remembered: [Cheeks], character: Character) -> Decision {
-  choices = worthwhile_choices(sight, remembered, character.caution)
+  choices = worthwhile_choices(sight, remembered, character)
   best = choices.max_by(choice => choice.prospect + character.spite * choice.harm)
     else return Decision { move: if sight.task is :grab(_) { :pass } else { :go_home } }
 
   is_spiteful = choices.any(choice => is_more(choice.prospect, best.prospect))
+    or not choices.any(choice => choice.is_wanted)
   Decision {
     move: :tuck(best.food, best.side),
     thwarted: if is_spiteful { best.victim } else { none },
@@ -50,8 +53,8 @@ fn choose(sight: Sight, remembered: [Cheeks], character: Character) -> Decision 
 // Estimates that are really equal can differ in their last digits, from the order of their sums.
 fn is_more(points: F64, than: F64) -> Bool { points > than + 0.000_000_001 }
 
-// Lists the ways to take a morsel that are better than taking none.
-fn worthwhile_choices(sight: Sight, remembered: [Cheeks], caution: F64) -> List<Choice> {
+// Lists the ways to take a morsel that are better than taking none, counting what a rival loses.
+fn worthwhile_choices(sight: Sight, remembered: [Cheeks], character: Character) -> List<Choice> {
   claim every choice in result {
     sight.offered.has(choice.food) and choice.victim < remembered.size
   }
@@ -69,16 +72,17 @@ fn worthwhile_choices(sight: Sight, remembered: [Cheeks], caution: F64) -> List<
     for side in Side.all {
       fuller = mine.with_morsel(side, food)
       gain = if sight.task is :grab(_) {
-        F64(best_score(fuller) - best_score(mine))
+        sure_gain(mine, fuller)
       } else {
-        expected_gain(mine, fuller, caution)
+        expected_gain(mine, fuller, character.caution)
       }
 
-      if not is_more(gain, threshold) { continue }
+      if not is_more(gain + character.spite * harm, threshold) { continue }
       choices.push(Choice {
         food,
         side,
         prospect: gain + promise(fuller, sight, rest),
+        is_wanted: not is_more(threshold, gain),
         victim,
         harm,
       })
@@ -87,6 +91,9 @@ fn worthwhile_choices(sight: Sight, remembered: [Cheeks], caution: F64) -> List<
 
   choices
 }
+
+// The points that a grab adds, since it rolls no die.
+fn sure_gain(before: Cheeks, after: Cheeks) -> F64 { F64(best_score(after) - best_score(before)) }
 
 // The points that a pick adds on average, given that it may end in a spill.
 fn expected_gain(before: Cheeks, after: Cheeks, caution: F64) -> F64 {
@@ -105,11 +112,18 @@ fn expected_gain(before: Cheeks, after: Cheeks, caution: F64) -> F64 {
   (1.0 - risk) * gain - risk * caution * F64(had - best_score(eased))
 }
 
-// What a pick of this food is worth, to a hamster who could also go without.
-fn appetite(cheeks: Cheeks, food: Food) -> F64 {
+// What a pick or a grab of this food is worth, to a hamster who could also go without.
+fn appetite(cheeks: Cheeks, food: Food, is_grab: Bool = false) -> F64 {
   var best = 0.0
   for side in Side.all {
-    best = max(best, expected_gain(cheeks, cheeks.with_morsel(side, food), 1.0))
+    fuller = cheeks.with_morsel(side, food)
+    gain = if is_grab {
+      sure_gain(cheeks, fuller) - worth_of_room
+    } else {
+      expected_gain(cheeks, fuller, 1.0)
+    }
+
+    best = max(best, gain)
   }
 
   best
@@ -135,13 +149,15 @@ fn worst_harm(sight: Sight, rest: [Food], remembered: [Cheeks]) -> (Seat, F64) {
   for rival, cheeks in remembered {
     turns = sight.waiting.count(seat => seat == rival)
     if rival == sight.seat or turns == 0 { continue }
-    harm = best_haul(cheeks, sight.offered, turns) - best_haul(cheeks, rest, turns)
+    harm = best_haul(cheeks, sight.offered, sight.task, turns)
+      - best_haul(cheeks, rest, sight.task, turns)
     if is_more(harm, worst) { (victim, worst) = (rival, harm) }
   }
 
   (victim, worst)
 }
 
-fn best_haul(cheeks: Cheeks, morsels: [Food], turns: Size) -> F64 {
-  morsels.map(food => appetite(cheeks, food)).sorted_by(points => points).last_items(turns).sum()
+fn best_haul(cheeks: Cheeks, morsels: [Food], task: Task, turns: Size) -> F64 {
+  appetites = morsels.map(food => appetite(cheeks, food, is_grab: task is :grab(_)))
+  appetites.sorted_by(points => points).last_items(turns).sum()
 }

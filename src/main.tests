@@ -1,5 +1,7 @@
 // These tests run the real main on a simulated machine.
+import random
 import server/scenarios { becomes_true, run_command, start_command }
+import ./reader { check_transcript }
 
 // Its first dish is corn x2, apple, seed and berry, and its second is apple, corn and pea x3.
 const duel = "--seed 1 --hamsters 2 --humans 2 --trips 1"
@@ -71,6 +73,25 @@ test "the computer plays the seats that people don't" with scenarios {
     expect shown.count("your pick?") == 1
     expect shown.contains("Mabel unloads") and shown.contains("Gus unloads")
     expect shown.contains("Pip        0    +0  nothing")
+  })
+}
+
+// These players favor the left cheek, so that they often spill.
+fn wild_input(seed: Int) -> Text {
+  commands = "al bl cl nl pl sl ".repeat(4) + "ar br cr nr pr sr l r l r auto pass home"
+  var rng = random.new(seed)
+  List
+    .filled_by(1500, _ => rng.choice(commands.words().list()) else panic("there are commands"))
+    .join("\n")
+}
+
+test "the screen alone is enough to follow a whole game" (hamsters: HamsterCount, seed: Int)
+    with scenarios {
+  open_cheeks = each(false, true)
+  with_game(() => {
+    flag = if open_cheeks { " --open-cheeks" } else { "" }
+    options = "--seed {seed} --hamsters {hamsters} --humans 2 --trips 2{flag}"
+    check_transcript(run_command(options, input: wild_input(seed)).stdout, hamsters, open_cheeks)
   })
 }
 

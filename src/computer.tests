@@ -143,6 +143,39 @@ test "it never turns down a morsel that can cost it nothing" (
   }
 }
 
+// Gives the move of each seat's own character, when it holds `mine` and its one rival holds
+// `theirs`.
+fn moves_by_seat(mine: Cheeks, theirs: Cheeks, offered: List<Food>) -> List<Move> {
+  List.filled_by(cast.size, seat => {
+    rival = (seat + 1) % cast.size
+    var memory = Memory(cast.size)
+    for (who, cheeks) in [(seat, mine), (rival, theirs)] {
+      for side in Side.all {
+        for food in cheeks.on(side) { memory.watch([:picked(who, food, side)]) }
+      }
+    }
+
+    decide(Sight { seat, task: :pick(0), offered, waiting: [rival] }, memory).move
+  })
+}
+
+test "Mabel blocks most readily" {
+  // The pea adds two points more than the corn does, and the corn is worth three more to the rival.
+  moves = moves_by_seat(Cheeks([:pea], [:pea]), Cheeks([:corn, :corn], [:corn]), [:corn, :pea])
+  expect moves.map(move => move is :tuck(:corn, _)) == [false, true, false, false]
+}
+
+test "Gus takes the most risks, and Tilly the fewest" {
+  // A berry adds two points, but two rolls in six then spill it, and the outermost nut too.
+  right: List<Food> = [:apple, :berry, :apple, :berry]
+  goes_on = [3, 5].map(run => {
+    left = List.filled(5 - run, Food.seed) + List.filled(run, Food.nut)
+    moves_by_seat(Cheeks(left, right), Cheeks(), [:berry, :berry]).map(move => move is :tuck(_, _))
+  })
+
+  expect goes_on == [[true, true, true, false], [false, false, true, false]]
+}
+
 // Plays a game to its end, which fails if a move is refused. `first_seat` may overrule the computer
 // on that seat's picks.
 fn play_out(edit game: Game, first_seat: fn(Cheeks, [Food]) -> Move?) {

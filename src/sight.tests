@@ -1,3 +1,7 @@
+import random
+import ./cheeks { Side }
+import ./game { HamsterCount }
+
 test "it sees this dish, the next one and the order of turns, as a player does" {
   expect look(Game(2, 1, seed: 1)) == Sight {
     seat: 0,
@@ -6,5 +10,34 @@ test "it sees this dish, the next one and the order of turns, as a player does" 
     next_dish: [:apple, :corn, :pea, :pea, :pea],
     waiting: [1, 0, 1],
     picks_left: 11,
+  }
+}
+
+// Nobody grabs, and only the last seat goes home, at once. So each turn that's foreseen comes.
+test "the turns that it counts on are the ones that then come" (hamsters: HamsterCount, seed: Int) {
+  var game = Game(hamsters, 1, seed), rng = random.stream(seed, 1), sights = List<Sight>()
+  while game.turn() is some(turn) and turn.task is not :unload {
+    sight = look(game)
+    if hamsters > 2 and turn.seat == hamsters - 1 {
+      _ = game.play(:go_home)
+      sights.clear()
+      continue
+    }
+
+    _ = game.play(
+      if turn.task is :grab(_) { :pass } else { :tuck(sight.offered[0], Side.all[rng.below(2)]) }
+    )
+    sights.push(sight)
+  }
+
+  for at, sight in sights {
+    later = sights[at + 1..]
+    expect sight.picks_left
+      == later.count(next => next.seat == sight.seat and next.task is :pick(_))
+
+    // A spill's grabs end at the next pick.
+    end = later.find_where(next => sight.task is :grab(_) and next.task is :pick(_)) else later.size
+    expect sight.waiting
+      == later[..end].filter(next => next.task == sight.task).map(next => next.seat)
   }
 }

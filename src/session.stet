@@ -58,8 +58,16 @@ fn Session.play(edit self, move: Move) -> List<Event> {
 fn Session.computer_turn(edit self, turn: Turn) -> List<Event> {
   proved require @game.turn() == turn
 
-  // The computer is shown what a player sees, and nothing more is slipped into its sight.
-  claim before computer.decide(sight, _) { sight == look(old @game) }
+  // The computer is given what a player sees and a true memory, and nothing more is slipped in.
+  claim before computer.decide(sight, memory) {
+    sight == look(old @game) and memory.matches((old @game).cage)
+  }
+
+  // One move is made, and it's the one that the computer chose from those alone.
+  claim Game.play.calls.size == 1
+  claim before Game.play(move: move) {
+    last computer.decide returned chosen and chosen.move == move
+  }
 
   // The computer's move is never refused.
   claim before Game.play(self: game, move: move) { game.allows(move) }

@@ -54,12 +54,10 @@ A game has one trip for each hamster, and the most points wins. `help` and `quit
 - It always finds a move, and that move is never refused.
 
 **Crashes**
-- Making a move, and a computer hamster's choice of one, can't crash outside the search for the best unloading order. That search is proved to end, but not to stay within the stack or the range of its numbers. Nothing rules out a crash in dealing, adding up scores, reading a command or printing the board and the events, or running out of memory.
+- No option, seed or typed line can make the game overflow a number, index out of range or run out of stack, from the deal to the verdict. That leaves out running out of memory, and output that can't be written.
 
 ## What's only tested
 - The deal, the order of turns, the odds of a spill, how much spills and from which cheek, and who may grab what. Apart from the deal, whole games are compared with a plain referee.
 - That the screen shows a person every event, and every dish that the computer sees. The proofs stop before anything is put into words, so the printed scores, the winner's name and the reason for a refusal are only tested too.
 - That the computer plays sensibly.
 - Reading commands and options.
-
-The ranges of the options are checked at run time, and so is any index or sum that isn't proved safe. One that failed would stop the game rather than give a wrong answer.

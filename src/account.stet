@@ -15,12 +15,12 @@ pub spec fn accounts_for(events: [Event], before: Cage, after: Cage) -> Bool {
     }
 }
 
-// True unless the event moves a morsel of a hamster who isn't in the game.
+// True unless the event names a hamster who isn't in the game.
 pub spec fn is_seated(event: Event, hamsters: Int) -> Bool {
   match event {
-    :picked(seat, _, _) | :grabbed(seat, _, _) | :spilled(seat, _, _) | :unloaded(seat, _) =>
-      seat < hamsters
-    :rolled(_, _, _) | :went_home(_) | :trip_ended(_) => true
+    :picked(seat, _, _) | :grabbed(seat, _, _) | :spilled(seat, _, _) => seat < hamsters
+    :rolled(seat, _, _) | :went_home(seat) | :unloaded(seat, _) => seat < hamsters
+    :trip_ended(_) => true
   }
 }
 

@@ -3,6 +3,7 @@ import ./cage { Seat }
 import ./cheeks { Cheeks, Side }
 import ./foods { Food, last_run, score, sorted }
 import ./game { Game, Turn, die_faces, dishes_per_trip, spilling_rolls }
+import ./limits { most_morsels }
 import ./narration { name, runs }
 import ./unloading { best_score }
 
@@ -17,6 +18,9 @@ pub fn heading(game: Game, turn: Turn) -> Text {
 
 // Unless `open_cheeks` is set, only the outermost morsels in rivals' cheeks are shown.
 pub fn draw(game: Game, turn: Turn, open_cheeks: Bool) -> Text {
+  proved require game.turn() == turn
+  claim never panics except ["deep recursion"]
+
   hamster = game.cage.hamsters[turn.seat]
   everyone = portraits(game, turn.seat, open_cheeks)
   match turn.task {
@@ -41,6 +45,8 @@ fn dishes(game: Game, dish: Size) -> Text {
 
 // The best score that's still in reach gives someone who unloads by hand a target.
 fn burrow(cheeks: Cheeks, pile: [Food]) -> Text {
+  proved require cheeks.size() + pile.size <= most_morsels
+
   (left, right) = halves_of(cheeks, is_open: true)
   points = score(pile)
   in_reach = points + best_score(cheeks, last_run(pile))

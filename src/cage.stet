@@ -1,6 +1,7 @@
 // Where every morsel is. Only this module can move one, and it knows nothing of whose turn it is.
 import ./cheeks { Cheeks, Side }
 import ./foods { Food, score, worth }
+import ./limits { most_morsels, most_trips }
 import ./unloading { piled }
 
 // A hamster's position in the cage's list.
@@ -13,7 +14,9 @@ pub data Hamster { cheeks: Cheeks, burrow: List<List<Food>> }
 pub spec fn Hamster.total(self) -> Int { @burrow.sum(pile => worth(pile)) }
 
 pub fn Hamster.points(self) -> Int {
+  proved require @burrow.size <= most_trips and every pile in @burrow { pile.size <= most_morsels }
   claim result == @total()
+  claim never panics
 
   @burrow.sum(pile => score(pile))
 }
@@ -23,6 +26,17 @@ pub type Cage { pub readonly dishes: List<List<Food>>, pub readonly hamsters: Li
   claim every method {
     every food: Food { @count(food) == (old self).count(food) }
   }
+
+  // This keeps scores from overflowing, and the search for the best order within the stack.
+  claim size_of(@dishes) + @hamsters.sum(hamster => hamster.size()) <= most_morsels
+
+pub spec fn Hamster.size(self) -> Int { @cheeks.left.size + @cheeks.right.size + size_of(@burrow) }
+
+pub spec fn size_of(heaps: [List<Food>]) -> Int {
+  claim result >= 0
+
+  heaps.sum(heap => heap.size)
+}
 
 // Counts a food in all dishes, cheeks and burrows.
 pub spec fn Cage.count(self, food: Food) -> Int {
@@ -47,6 +61,7 @@ pub spec fn count_in(heaps: [List<Food>], food: Food) -> Int {
 }
 
 pub fn Cage.new(take dishes: List<List<Food>>, hamsters: Size, trips: Size) -> Cage {
+  proved require size_of(dishes) <= most_morsels
   claim every food: Food { result.count(food) == count_in(old dishes, food) }
 
   hungry = Hamster { cheeks: Cheeks(), burrow: List.filled(trips, List<Food>()) }

@@ -4,6 +4,7 @@ import ./cast { Character, cast }
 import ./cheeks { Cheeks, Side, comfortable_size }
 import ./foods { Food }
 import ./game { Move, Task, die_faces, spilling_rolls }
+import ./limits { most_morsels }
 import ./memory { Memory }
 import ./sight { Sight }
 import ./unloading { best_score }
@@ -26,9 +27,10 @@ data Choice { food: Food, side: Side, prospect: F64, is_wanted: Bool, victim: Se
 // It isn't given the game, and can't reach outside, so it knows only what it sees and remembers.
 pub fn decide(sight: Sight, memory: Memory) -> Decision uses nothing {
   require sight.seat < memory.cheeks.size <= cast.size
+  proved require every cheeks in memory.cheeks { cheeks.size() <= most_morsels }
   claim sight.invites(result.move)
   claim if result.thwarted is some(rival) { rival < memory.cheeks.size }
-  claim never panics except [foods.Run.after, unloading.search, "deep recursion"]
+  claim never panics except ["deep recursion"]
   claim terminates
 
   match sight.task {

@@ -1,4 +1,5 @@
 // The kinds of food, and what runs of them score.
+import ./limits { most_morsels }
 
 // A morsel is just its food, since two of a kind are alike in every way. Each name has its own
 // first letter, by which players may type it.
@@ -43,7 +44,7 @@ pub spec fn worth(pile: [Food]) -> Int {
 }
 
 pub fn last_run(pile: [Food]) -> Run {
-  claim ends_with_run(pile, result)
+  claim ends_with_run(pile, result) and 0 <= result.length <= pile.size
 
   var run = Run {}
   for food in pile { run = run.after(food) }
@@ -53,14 +54,18 @@ pub fn last_run(pile: [Food]) -> Run {
 
 // Scores morsels in the order that they came out.
 pub fn score(pile: [Food]) -> Int {
+  proved require pile.size <= most_morsels
   claim result == worth(pile)
 
   // No morsel that's brought home goes unrewarded.
   claim result >= pile.size
+  claim result <= pile.size * most_morsels
 
   var run = Run {}, points = 0
   for at, food in pile {
-    invariant ends_with_run(pile[..at], run) and points == worth(pile[..at]) and points >= at
+    invariant ends_with_run(pile[..at], run)
+      and points == worth(pile[..at])
+      and at <= points <= at * most_morsels
 
     run = run.after(food)
     points += run.length

@@ -1,11 +1,11 @@
 // The rules of play: whose turn it is, what they may do, and what comes of it.
 import random { Rng }
 import ./account { accounts_for, accounts_join }
-import ./cage { Cage, Hamster, Seat, unloaded_best, unloaded_in_order }
+import ./cage { Cage, Hamster, Seat, size_of, unloaded_best, unloaded_in_order }
 import ./cheeks { Cheeks, Side }
 import ./fair_play { is_fair, leaves_the_rest }
 import ./foods { Food }
-import ./unloading
+import ./limits { most_morsels_per_trip, most_trips }
 
 pub const dishes_per_trip = 6
 pub const picks_per_dish = 2  // for each hamster
@@ -15,7 +15,7 @@ pub const die_faces = 6
 const most_moves_per_trip = 48 * 8 + 4
 
 pub type HamsterCount = Int where 2 <= it <= 4
-pub type TripCount = Int where 1 <= it <= 9
+pub type TripCount = Int where 1 <= it <= most_trips
 
 // A dish is named by its position in the cage's list.
 pub type Task = pick(dish: Size) | grab(dish: Size) | unload
@@ -78,6 +78,7 @@ spec fn is_served(dish: Int, trip: Int) -> Bool {
 }
 
 pub fn Game.new(hamsters: HamsterCount, trips: TripCount, seed: Int) -> Game {
+  claim never panics
   claim result.cage.hamsters.size == hamsters and result.trips == trips and result.trip == 0
   claim every hamster in result.cage.hamsters { hamster.cheeks.size() == 0 }
   claim result.moves_left() <= trips * most_moves_per_trip
@@ -85,6 +86,7 @@ pub fn Game.new(hamsters: HamsterCount, trips: TripCount, seed: Int) -> Game {
   var rng = random.new(seed), dishes = List<List<Food>>()
   for trip in 0..trips {
     invariant dishes.size == trip * dishes_per_trip
+    invariant size_of(dishes) <= trip * most_morsels_per_trip
 
     dishes.append(deal_trip(hamsters, edit rng))
   }
@@ -94,7 +96,7 @@ pub fn Game.new(hamsters: HamsterCount, trips: TripCount, seed: Int) -> Game {
 
 // Each dish has a morsel to spare, so that even the last picker has a choice.
 fn deal_trip(hamsters: HamsterCount, edit rng: Rng) -> List<List<Food>> {
-  claim result.size == dishes_per_trip
+  claim result.size == dishes_per_trip and size_of(result) <= most_morsels_per_trip
 
   dish_size = hamsters * picks_per_dish + 1
   var morsels = List.filled_by(dishes_per_trip * dish_size, at => Food.all[at % Food.all.size])
@@ -105,6 +107,7 @@ fn deal_trip(hamsters: HamsterCount, edit rng: Rng) -> List<List<Food>> {
 // The first pick moves on by one seat with each dish, and each trip is opened by the next seat,
 // since leading is worth more at some dishes than at others.
 fn turns_of_trip(hamsters: Size, trip: Size) -> List<Turn> {
+  proved require trip < most_trips
   claim are_in_order(result, hamsters, trip)
   claim result.size == hamsters * (dishes_per_trip * picks_per_dish + 1)
   claim every turn in result { turn.task is not :grab(_) }
@@ -209,14 +212,7 @@ pub fn Game.play(edit self, move: Move) -> List<Event> {
   claim every food: Food { @cage.count(food) == (old @cage).count(food) }
   claim succeeds == (old self).allows(move)
   claim if fails { identical(self, old self) }
-
-  // The search for the best order is left out, as it would overflow on cheeks of absurd size.
-  claim never panics except [
-    foods.Run.after,
-    unloading.search,
-    unloading.best_side,
-    "deep recursion",
-  ]
+  claim never panics except ["deep recursion"]
   claim terminates
 
   // Every game ends, and not before each trip has been made and each cheek emptied.
@@ -233,6 +229,12 @@ pub fn Game.play(edit self, move: Move) -> List<Event> {
   }
 
   claim if succeeds { accounts_for(result, old @cage, @cage) }
+  claim if succeeds {
+    every event in result {
+      if event is :trip_ended(trip) { trip == old @trip }
+    }
+  }
+
   claim if move is :unload_best and (old self).turn() is some(Turn { seat, task: :unload }) {
     succeeds
       and unloaded_best((old @cage).hamsters[seat], @cage.hamsters[seat], old @trip)
@@ -268,7 +270,7 @@ fn Game.move_on(edit self) -> Event? {
   claim @trips == old @trips
   claim @trip == old @trip or (@trip == old @trip + 1 and @cage.carried() == 0)
   claim if @turn() is some(next) { not @is_idle(next) }
-  claim result is none | some(:trip_ended(_))
+  claim result is none or result == :trip_ended(old @trip)
   claim @moves_left() <= (old self).moves_left()
   claim if (old self).turn() is some(turn) and (old self).is_idle(turn) {
     @moves_left() < (old self).moves_left()
@@ -290,6 +292,10 @@ fn Game.pick(edit self, seat: Seat, dish: Size, food: Food, side: Side) -> List<
   proved require @turn() == Turn { seat, task: :pick(dish) }
   claim if succeeds { @moves_left() < (old self).moves_left() }
   claim if succeeds { accounts_for(result, old @cage, @cage) }
+  claim if succeeds {
+    every event in result { event is not :trip_ended(_) }
+  }
+
   claim every kind: Food { @cage.count(kind) == (old @cage).count(kind) }
   claim if succeeds {
     is_fair(old @cage, @cage, Turn { seat, task: :pick(dish) }, :tuck(food, side), @trip)

@@ -1,4 +1,6 @@
 // Reads the options, and starts a game.
+must not panic
+
 import cli
 import io
 import ./game { Game, HamsterCount, TripCount }
@@ -16,6 +18,9 @@ data Options {
 Options is cli.Cli
 
 fn main() -> u8 {
+  // This proves the guards for the calls that are really made. The `must` line adds the stack.
+  claim never panics except ["deep recursion"]
+
   options = cli.read<Options>("cheeks") catch e { return cli.report(e) }
   seed = options.seed else Random.below(1_000_000_000)
   Console.print("TWO FULL CHEEKS  (=^.^=)  seed {seed}")

@@ -1,4 +1,5 @@
 // Puts what has happened into words.
+import ./account { is_seated }
 import ./cage { Seat }
 import ./cast { cast }
 import ./foods { Food, score }
@@ -16,8 +17,17 @@ pub fn runs(morsels: [Food]) -> Text {
     .join(", ")
 }
 
+// True if the hamster or the trip that this event names is in the game.
+pub spec fn can_tell(event: Event, game: Game) -> Bool {
+  is_seated(event, game.cage.hamsters.size)
+    and (if event is :trip_ended(trip) { trip < game.trips } else { true })
+}
+
 // `game` is as the move that caused the event left it.
 pub fn tell(event: Event, game: Game) -> Text {
+  proved require can_tell(event, game)
+  claim never panics
+
   match event {
     :picked(seat, food, side) => "{name(seat)} tucks the {food.name} in on the {side.name}."
     :rolled(seat, roll, strain) => {
@@ -50,6 +60,8 @@ fn scoreboard(game: Game, trip: Size) -> Text {
 }
 
 pub fn verdict(game: Game) -> Text {
+  claim never panics
+
   match game.leaders() {
     [winner] => "{name(winner)} wins, and sleeps on a full burrow all winter."
     else => "{game.leaders().map(seat => name(seat)).join(" and ")} share the win."

@@ -4,12 +4,10 @@ import system
 import ./board
 import ./commands
 import ./computer
-import ./foods
 import ./game { Event, Game, Move, Turn }
 import ./memory { Memory }
 import ./narration
 import ./sight { look }
-import ./unloading
 
 const help: Str = embed "help.txt"
 
@@ -49,7 +47,15 @@ pub fn Session.run(edit self) {
   Console.print("\n{narration.verdict(@game)}")
 }
 
+// True if the game is nearer its end, and these events can be told.
+spec fn has_moved(before: Game, after: Game, events: [Event]) -> Bool {
+  after.moves_left() < before.moves_left()
+    and every event in events { narration.can_tell(event, after) }
+}
+
 fn Session.play(edit self, move: Move) -> List<Event> {
+  claim if succeeds { has_moved(old @game, @game, result) }
+
   events = @game.play(move)
   @memory.watch(events)
   events
@@ -57,6 +63,7 @@ fn Session.play(edit self, move: Move) -> List<Event> {
 
 fn Session.computer_turn(edit self, turn: Turn) -> List<Event> {
   proved require @game.turn() == turn
+  claim has_moved(old @game, @game, result)
 
   // The computer is given what a player sees and a true memory, and nothing more is slipped in.
   claim before computer.decide(sight, memory) {
@@ -71,12 +78,7 @@ fn Session.computer_turn(edit self, turn: Turn) -> List<Event> {
 
   // The computer's move is never refused.
   claim before Game.play(self: game, move: move) { game.allows(move) }
-  claim never panics except [
-    foods.Run.after,
-    unloading.search,
-    unloading.best_side,
-    "deep recursion",
-  ]
+  claim never panics except ["deep recursion"]
 
   decision = computer.decide(look(@game), @memory)
   if decision.thwarted is some(rival) { Console.print(narration.taunt(turn.seat, rival)) }
@@ -85,8 +87,13 @@ fn Session.computer_turn(edit self, turn: Turn) -> List<Event> {
 
 // Asks until the player has made a move. Returns none if they leave instead.
 fn Session.human_turn(edit self, turn: Turn) -> List<Event>? {
+  proved require @game.turn() == turn
+  claim if succeeds and result is some(events) { has_moved(old @game, @game, events) }
+
   Console.print(board.draw(@game, turn, @open_cheeks))
   loop {
+    invariant identical(@game, old @game)
+
     Console.print(board.question(turn))
     line = try io.read_stdin_line(system.no_limit)
     match commands.parse(line.utf8_lossy()) {

@@ -5,6 +5,9 @@
 import ./cheeks { Cheeks, Side }
 import ./foods { Food, Run, ends_with_run, last_run, streak, worth }
 
+// The search recurses once for each morsel. This is more than a game has, and fits in the stack.
+const most_searched = 1000
+
 // The pile after a hamster has unloaded onto it in this order. An empty cheek yields nothing.
 pub spec fn piled(pile: [Food], left: [Food], right: [Food], order: [Side]) -> [Food] {
   side = order.first() else return pile
@@ -20,6 +23,9 @@ pub spec fn piled(pile: [Food], left: [Food], right: [Food], order: [Side]) -> [
 // The most points that two cheeks can add, after a run of `length` morsels of `running`.
 spec fn most(left: [Food], right: [Food], running: Food?, length: Int) -> Int {
   claim result >= 0
+  claim if 0 <= length <= most_searched - left.size - right.size {
+    result <= (left.size + right.size) * most_searched
+  }
 
   by_left = if left.last() is some(food) {
     place = if running == food { length + 1 } else { 1 }
@@ -95,6 +101,7 @@ spec fn are_right(known: Map<Position, Int>, cheeks: Cheeks) -> Bool {
 // Returns the most points that are still to be had from this position.
 fn search(cheeks: Cheeks, at: Position, edit known: Map<Position, Int>) -> Int {
   require at.left <= cheeks.left.size, at.right <= cheeks.right.size
+  require 0 <= at.run.length <= most_searched - at.left - at.right
   proved require are_right(known, cheeks)
   claim result == most_from(cheeks, at)
   claim are_right(known, cheeks)
@@ -141,7 +148,7 @@ pub fn best_side(cheeks: Cheeks, run: Run) -> Side {
 
 // Empties both cheeks onto the pile, and returns the order that it took them in.
 pub fn unload_best(edit cheeks: Cheeks, edit pile: List<Food>) -> List<Side> {
-  claim cheeks.size() == 0
+  claim cheeks.size() == 0 and pile.size == (old pile).size + (old cheeks).size()
   claim pile == piled(old pile, (old cheeks).left, (old cheeks).right, result)
   claim result.count_of(:left) == (old cheeks).left.size
   claim result.count_of(:right) == (old cheeks).right.size
@@ -165,8 +172,9 @@ pub fn unload_best(edit cheeks: Cheeks, edit pile: List<Food>) -> List<Side> {
 }
 
 fn unload_rest(edit cheeks: Cheeks, edit pile: List<Food>, run: Run) -> List<Side> {
+  require 0 <= run.length <= most_searched - cheeks.left.size - cheeks.right.size
   proved require ends_with_run(pile, run)
-  claim cheeks.size() == 0
+  claim cheeks.size() == 0 and pile.size == (old pile).size + (old cheeks).size()
   claim pile == piled(old pile, (old cheeks).left, (old cheeks).right, result)
   claim result.count_of(:left) == (old cheeks).left.size
   claim result.count_of(:right) == (old cheeks).right.size

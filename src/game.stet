@@ -79,6 +79,7 @@ spec fn is_served(dish: Int, trip: Int) -> Bool {
 
 pub fn Game.new(hamsters: HamsterCount, trips: TripCount, seed: Int) -> Game {
   claim never panics
+  claim result.turn() is some(Turn { task: :pick(_), .. })
   claim result.cage.hamsters.size == hamsters and result.trips == trips and result.trip == 0
   claim every hamster in result.cage.hamsters { hamster.cheeks.size() == 0 }
   claim result.moves_left() <= trips * most_moves_per_trip

@@ -257,10 +257,7 @@ pub fn Game.play(edit self, move: Move) -> List<Event> {
     else => fail Refusal.not_now(task)
   }
 
-  if @move_on() is some(ending) {
-    proof accounts_join(events, [ending], old @cage, @cage, @cage)
-    events.push(ending)
-  }
+  if @move_on() is some(ending) { events.push(ending) }
 
   events
 }

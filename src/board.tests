@@ -30,6 +30,10 @@ test "open cheeks hide nothing" {
   expect not board_after([:left, :right, :left, :right], open_cheeks: true).contains("?")
 }
 
+test "a certain spill is shown as 6 in 6, however great the strain" {
+  expect risks(Cheeks(List.filled(6, Food.corn))) == "  Spill risk: left 6 in 6, right 5 in 6"
+}
+
 test "the next trip's first dish isn't on show" {
   expect draw(Game(2, 2, seed: 1), Turn { seat: 0, task: :pick(5) }, false)
     .contains("Next: the burrow")

@@ -51,13 +51,13 @@ A game has one trip for each hamster, and the most points wins. `help` and `quit
 **The computer**
 - Its memory always matches the real cheeks, and is worked out from the moves' events.
 - Besides that memory, it gets only the morsels on offer, the trip's next dish and the turns to come. What it gets is the same whatever the die will roll, whatever the later dishes hold, and however a dish is shuffled.
-- It always finds a move, and that move is never refused.
+- It always finds a move, that's the move that is made, and it's never refused.
 
 **Crashes**
 - No option, seed or typed line can make the game overflow a number, index out of range or run out of stack, from the deal to the verdict. That leaves out running out of memory, and output that can't be written.
 
 ## What's only tested
 - The deal, the order of turns, the odds of a spill, how much spills and from which cheek, and who may grab what. Apart from the deal, whole games are compared with a plain referee.
-- That the screen shows a person every event, and every dish that the computer sees. The proofs stop before anything is put into words, so the printed scores, the winner's name and the reason for a refusal are only tested too.
-- That the computer plays sensibly.
+- That the screen shows a person every event, and every dish that the computer sees. Whole games are followed from their printed lines alone. The proofs stop before anything is put into words, so the printed scores, the winner's name and the reason for a refusal are only tested too.
+- That the computer plays sensibly: that it blocks, takes free points, gloats truthfully and keeps to each hamster's character.
 - Reading commands and options.

@@ -8,7 +8,7 @@ A food-drafting game for the terminal. Hamsters take turns picking morsels from 
     tmp/main --trips 1 --open-cheeks    # a short game, with nothing to remember
     tmp/main --humans 0 --seed 5        # watch a game, the same one each time
 
-This is `tmp/main --seed 12`, after `apple left` and `corn left`. The outermost morsels are beside the mouth.
+This is `tmp/main --seed 12`, after `apple left` and `corn left`. The outermost morsels are beside the mouth, and your haul is the most that your cheeks would unload for now.
 
     Mabel remembers what Pip is saving, and smiles sweetly.
     Mabel tucks the corn in on the right.
@@ -18,6 +18,7 @@ This is `tmp/main --seed 12`, after `apple left` and `corn left`. The outermost 
       Mabel    (? berry =^.^= corn)
       Gus       (? seed =^.^= nut)
 
+      Haul: 2. Totals: Pip 0, Mabel 0, Gus 0
       Dish: apple, berry, nut, pea, seed
       Next: apple, berry x3, corn x2, seed
       Spill risk: left 1 in 6, right safe

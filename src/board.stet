@@ -22,10 +22,10 @@ pub fn draw(game: Game, turn: Turn, open_cheeks: Bool) -> Text {
   claim never panics except ["deep recursion"]
 
   hamster = game.cage.hamsters[turn.seat]
-  everyone = portraits(game, turn.seat, open_cheeks)
+  above_dish = "\n{portraits(game, turn.seat, open_cheeks)}\n{standings(game, hamster.cheeks)}"
   match turn.task {
-    :pick(dish) => "\n{everyone}\n{dishes(game, dish)}\n{risks(hamster.cheeks)}"
-    :grab(dish) => "\n{everyone}\n{dishes(game, dish)}\n  Spilled: {menu(game.spilled)}"
+    :pick(dish) => "{above_dish}\n{dishes(game, dish)}\n{risks(hamster.cheeks)}"
+    :grab(dish) => "{above_dish}\n{dishes(game, dish)}\n  Spilled: {menu(game.spilled)}"
     :unload => burrow(hamster.cheeks, hamster.burrow[game.trip])
   }
 }
@@ -36,6 +36,13 @@ pub fn question(turn: Turn) -> Text {
     :grab(_) => "{name(turn.seat)}, grab one for free? (FOOD left, FOOD right, pass)"
     :unload => "{name(turn.seat)}, unload which cheek? (left, right, auto)"
   }
+}
+
+// Nobody unloads until the picking is over, so at a dish all points are from finished trips.
+fn standings(game: Game, cheeks: Cheeks) -> Text {
+  hamsters = game.cage.hamsters
+  totals = List.filled_by(hamsters.size, seat => "{name(seat)} {hamsters[seat].points()}")
+  "  Haul: {best_score(cheeks)}. Totals: {totals.join(", ")}"
 }
 
 fn dishes(game: Game, dish: Size) -> Text {

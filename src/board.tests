@@ -20,6 +20,7 @@ test "a player sees their own cheeks, and only a rival's outermost morsels" {
       Pip   (? seed =^.^= )
       Mabel       ( =^.^= berry apple)
 
+      Haul: 2. Totals: Pip 0, Mabel 0
       Dish: apple, corn, pea x3
       Next: apple x2, berry, seed x2
       Spill risk: left safe, right 1 in 6
@@ -28,6 +29,11 @@ test "a player sees their own cheeks, and only a rival's outermost morsels" {
 
 test "open cheeks hide nothing" {
   expect not board_after([:left, :right, :left, :right], open_cheeks: true).contains("?")
+}
+
+test "the haul is what the best order would score, with runs that join across the cheeks" {
+  expect standings(Game(3, 1, seed: 1), Cheeks([:corn, :pea], [:corn, :corn, :pea]))
+    == "  Haul: 9. Totals: Pip 0, Mabel 0, Gus 0"
 }
 
 test "a certain spill is shown as 6 in 6, however great the strain" {
@@ -56,6 +62,7 @@ test "a grab shows the dishes too, since the computer weighs the next one when i
       Pip   (berry nut =^.^= )
       Mabel   (? apple =^.^= )
 
+      Haul: 2. Totals: Pip 0, Mabel 0
       Dish: apple, berry, nut x2, pea
       Next: apple, berry, corn x3
       Spilled: apple

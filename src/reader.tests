@@ -17,7 +17,11 @@ pub fn check_transcript(transcript: Str, hamsters: Size, open_cheeks: Bool) {
   for at, line in lines {
     words = line.words().map(word => word.trim_chars(ascii_set(".,!:")).trim_suffix("'s"))
     seat = names.find_where(name => words.has(name))
-    if seat is some(who) and line.contains("=") {
+    if words is ["Dish", ..] {
+      player = players[asked(lines[at..])]
+      totals = List.filled_by(hamsters, who => "{names[who]} {players[who].total}").join(", ")
+      expect lines[at - 1] == "  Haul: {haul(player.left, player.right)}. Totals: {totals}"
+    } else if seat is some(who) and line.contains("=") {
       is_open = open_cheeks or who == asked(lines[at..])
       players[who].check_portrait(line, is_open)
     } else if seat is some(who) {
@@ -33,6 +37,18 @@ pub fn check_transcript(transcript: Str, hamsters: Size, open_cheeks: Bool) {
   for seat, player in players {
     expect verdict.contains(names[seat]) == players.all(rival => rival.total <= player.total)
   }
+}
+
+// Tries every order of unloading, after a run of `length` morsels of `running`.
+fn haul(left: [Text], right: [Text], running: Str = "", length: Int = 0) -> Int {
+  var most = 0
+  for (cheek, other) in [(left, right), (right, left)] {
+    food = cheek.last() else continue
+    place = if food == running { length + 1 } else { 1 }
+    most = max(most, place + haul(cheek[..cheek.size - 1], other, food, place))
+  }
+
+  most
 }
 
 // The seat that the next question is put to.

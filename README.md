@@ -4,6 +4,7 @@ A food-drafting game for the terminal. Hamsters take turns picking morsels from 
 
     stet build
     tmp/main                            # you are Pip, against Mabel and Gus
+    tmp/main --rivals gentle            # rivals who never block on purpose
     tmp/main --hamsters 4 --humans 2    # two people at one keyboard, and two rivals
     tmp/main --trips 1 --open-cheeks    # a short game, with nothing to remember
     tmp/main --humans 0 --seed 5        # watch a game, the same one each time

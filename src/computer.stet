@@ -4,6 +4,7 @@ import ./cast { Character, cast }
 import ./cheeks { Cheeks, Side, comfortable_size }
 import ./foods { Food }
 import ./game { Move, Task, die_faces, spilling_rolls }
+import ./gentle
 import ./limits { most_morsels }
 import ./memory { Memory }
 import ./sight { Sight }
@@ -16,6 +17,8 @@ const odds_in_sight = 0.25
 // Roughly what a later pick would score, if a grab didn't take up its room.
 const worth_of_room = 1.5
 
+pub type Skill = sharp | gentle
+
 // `thwarted` is the rival for whose sake the hamster passed over the move that it liked best.
 pub data Decision { move: Move, thwarted: Seat? = none }
 
@@ -25,7 +28,7 @@ pub data Decision { move: Move, thwarted: Seat? = none }
 data Choice { food: Food, side: Side, prospect: F64, is_wanted: Bool, victim: Seat, harm: F64 }
 
 // It isn't given the game, and can't reach outside, so it knows only what it sees and remembers.
-pub fn decide(sight: Sight, memory: Memory) -> Decision uses nothing {
+pub fn decide(sight: Sight, memory: Memory, skill: Skill = :sharp) -> Decision uses nothing {
   require sight.seat < memory.cheeks.size <= cast.size
   proved require every cheeks in memory.cheeks { cheeks.size() <= most_morsels }
   claim sight.invites(result.move)
@@ -34,15 +37,27 @@ pub fn decide(sight: Sight, memory: Memory) -> Decision uses nothing {
   claim terminates
 
   match sight.task {
-    :pick(_) | :grab(_) => choose(sight, memory.cheeks, cast[sight.seat])
+    :pick(_) | :grab(_) => match skill {
+      :sharp => choose(sight, memory.cheeks, cast[sight.seat])
+      :gentle => choose_gently(sight, memory.cheeks[sight.seat])
+    }
     :unload => Decision { move: :unload_best }
   }
+}
+
+fn go_without(task: Task) -> Decision {
+  Decision { move: if task is :grab(_) { :pass } else { :go_home } }
+}
+
+fn choose_gently(sight: Sight, mine: Cheeks) -> Decision {
+  best = gentle.best_tuck(mine, sight.offered) else return go_without(sight.task)
+  Decision { move: :tuck(best.food, best.side) }
 }
 
 fn choose(sight: Sight, remembered: [Cheeks], character: Character) -> Decision {
   choices = worthwhile_choices(sight, remembered, character)
   best = choices.max_by(choice => choice.prospect + character.spite * choice.harm)
-    else return Decision { move: if sight.task is :grab(_) { :pass } else { :go_home } }
+    else return go_without(sight.task)
 
   is_spiteful = choices.any(choice => is_more(choice.prospect, best.prospect))
     or not choices.any(choice => choice.is_wanted)

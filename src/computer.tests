@@ -176,6 +176,21 @@ test "Gus takes the most risks, and Tilly the fewest" {
   expect goes_on == [[true, true, true, false], [false, false, true, false]]
 }
 
+test "a gentle hamster neither blocks nor gloats where a sharp one does both" {
+  var memory = Memory(2)
+  memory.watch([:picked(0, :corn, :left), :picked(0, :corn, :right), :picked(1, :pea, :left)])
+  memory.watch([:picked(0, :corn, :left)])
+  sight = Sight { seat: 1, task: :pick(0), offered: [:corn, :pea], waiting: [0] }
+  expect decide(sight, memory, :sharp) is Decision { move: :tuck(:corn, _), thwarted: some(0) }
+  expect decide(sight, memory, :gentle) == Decision { move: :tuck(:pea, :right) }
+}
+
+test "a gentle hamster with no room goes home or passes" {
+  full = Cheeks(List.filled(5, Food.corn), List.filled(4, Food.corn))
+  expect choose_gently(Sight { seat: 0, task: :pick(0), offered: [:corn] }, full).move == :go_home
+  expect choose_gently(Sight { seat: 0, task: :grab(0), offered: [:corn] }, full).move == :pass
+}
+
 // Plays a game to its end, which fails if a move is refused. `first_seat` may overrule the computer
 // on that seat's picks.
 fn play_out(edit game: Game, first_seat: fn(Cheeks, [Food]) -> Move?) {

@@ -3,6 +3,7 @@ must not panic
 
 import cli
 import io
+import ./computer { Skill }
 import ./game { Game, HamsterCount, TripCount }
 import ./session { Session }
 
@@ -10,12 +11,13 @@ import ./session { Session }
 data Options {
   hamsters: HamsterCount = 3,  // how many hamsters play
   humans: Size = 1,            // how many of them are played by people, or 0 to watch
+  rivals: Skill = :sharp,      // how the computer plays: gentle rivals never block on purpose
   trips: TripCount?,           // how many trips they make (one for each hamster by default)
   seed: Int?,                  // repeat the dishes and dice of an earlier game
   open_cheeks: Bool,           // show everything in rivals' cheeks
 } where humans <= hamsters, "--humans is more than --hamsters"
 
-Options is cli.Cli
+Options is cli.Cli { rivals as "--rivals" }
 
 fn main() -> u8 {
   // This proves the guards for the calls that are really made. The `must` line adds the stack.
@@ -28,7 +30,7 @@ fn main() -> u8 {
   Console.print("Type a pick such as \"corn left\" or \"cl\", or help for the rules.")
 
   game = Game(options.hamsters, options.trips else options.hamsters, seed)
-  var session = Session(game, options.humans, options.open_cheeks)
+  var session = Session(game, options.humans, options.rivals, options.open_cheeks)
   session.run() catch e { return io.report(1, "cheeks: {e}") }
 
   0

@@ -120,3 +120,16 @@ test "options outside their ranges are refused" with scenarios {
     }
   })
 }
+
+test "rivals are sharp by default, and can only be sharp or gentle" with scenarios {
+  with_game(() => {
+    watched = "--seed 5 --humans 0 --trips 1"
+    expect run_command(watched) == run_command("{watched} --rivals sharp")
+    expect run_command(watched).stdout.contains("remembers what")
+    expect not run_command("{watched} --rivals gentle").stdout.contains("remembers what")
+    for value in ["fierce", "Gentle", "g", "''", ""] {
+      refused = run_command("--rivals {value}")
+      expect refused.exit_code == 2 and refused.stdout == "" and refused.stderr.contains("rivals")
+    }
+  })
+}

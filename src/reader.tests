@@ -40,7 +40,7 @@ pub fn check_transcript(transcript: Str, hamsters: Size, open_cheeks: Bool) {
 }
 
 // Tries every order of unloading, after a run of `length` morsels of `running`.
-fn haul(left: [Text], right: [Text], running: Str = "", length: Int = 0) -> Int {
+pub fn haul(left: [Text], right: [Text], running: Str = "", length: Int = 0) -> Int {
   var most = 0
   for (cheek, other) in [(left, right), (right, left)] {
     food = cheek.last() else continue

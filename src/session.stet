@@ -3,7 +3,7 @@ import io
 import system
 import ./board
 import ./commands
-import ./computer
+import ./computer { Skill }
 import ./game { Event, Game, Move, Turn }
 import ./memory { Memory }
 import ./narration
@@ -13,15 +13,15 @@ const help: Str = embed "help.txt"
 
 // People sit in the first seats, and the computer plays the rest. All of its hamsters see the same
 // events, so they share one memory.
-pub type Session { game: Game, memory: Memory, humans: Size, open_cheeks: Bool }
+pub type Session { game: Game, memory: Memory, humans: Size, rivals: Skill, open_cheeks: Bool }
   // The computer remembers every pick.
   claim @memory.matches(@game.cage)
 
-pub fn Session.new(take game: Game, humans: Size, open_cheeks: Bool) -> Session {
+pub fn Session.new(take game: Game, humans: Size, rivals: Skill, open_cheeks: Bool) -> Session {
   proved require every hamster in game.cage.hamsters { hamster.cheeks.size() == 0 }
 
   memory = Memory(game.cage.hamsters.size)
-  Session { game, memory, humans, open_cheeks }
+  Session { game, memory, humans, rivals, open_cheeks }
 }
 
 // Plays until the game is over, a player quits or the input ends.
@@ -80,7 +80,7 @@ fn Session.computer_turn(edit self, turn: Turn) -> List<Event> {
   claim before Game.play(self: game, move: move) { game.allows(move) }
   claim never panics except ["deep recursion"]
 
-  decision = computer.decide(look(@game), @memory)
+  decision = computer.decide(look(@game), @memory, @rivals)
   if decision.thwarted is some(rival) { Console.print(narration.taunt(turn.seat, rival)) }
   @play(decision.move) catch _ { panic("a computer hamster's move is always allowed") }
 }

@@ -30,8 +30,9 @@ This is `tmp/main --seed 12`, after `apple left` and `corn left`. The outermost 
 - **Spill.** Each morsel past four in a cheek is 1 strain, and so is each past a difference of two between your cheeks. After a pick, a die roll that's no more than your strain makes you spill until no strain is left.
 - **Grab.** Each rival who hasn't gone home may take one spilled morsel for free, or `pass`.
 - **Unload** with `left` and `right`, or type `auto` at any point for the best order. Runs of 1, 2, 3, 4, 5… score 1, 3, 6, 10, 15…
+- **Ask** for a `hint`, to see what a sharp computer hamster would do in your seat.
 
-A game has one trip for each hamster, and the most points wins. `help` and `quit` work at any question.
+A game has one trip for each hamster, and the most points wins. `hint`, `help` and `quit` work at any question.
 
 ## What's proved
 **Moves**

@@ -3,7 +3,7 @@ import ./cheeks { Side }
 import ./foods { Food }
 import ./game { Move }
 
-pub type Command = play(Move) | help | quit
+pub type Command = play(Move) | hint | help | quit
 
 // Returns none if the line isn't a command.
 pub fn parse(line: Str) -> Command? {
@@ -12,6 +12,7 @@ pub fn parse(line: Str) -> Command? {
     ["home"] => :play(:go_home)
     ["pass"] => :play(:pass)
     ["auto"] => :play(:unload_best)
+    ["hint"] => :hint
     ["help"] | ["?"] => :help
     ["quit"] => :quit
     [food, side] => parse_tuck(food, side)

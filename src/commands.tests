@@ -13,6 +13,7 @@ test "commands of one word" {
   expect parse("Home") == :play(:go_home)
   expect parse("pass") == :play(:pass)
   expect parse("auto") == :play(:unload_best)
+  expect parse(" HINT\t") == :hint
   expect parse("?") == :help
   expect parse("quit") == :quit
 }

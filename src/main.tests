@@ -95,6 +95,37 @@ test "the screen alone is enough to follow a whole game" (hamsters: HamsterCount
   })
 }
 
+// The lines that tell picks, grabs, spills, going home and scores.
+fn story(transcript: Str) -> List<Text> {
+  words = ["tucks", "wobble", "pops out", "scurries", " +", " win"]
+  transcript.lines().filter(line => words.any(word => line.contains(word))).map(line => "{line}")
+}
+
+test "people who follow every hint play as sharp hamsters do, even with --rivals gentle"
+    with scenarios {
+  options = "--seed {each(5, 12)} --hamsters 4 --trips 1"
+  with_game(() => {
+    process = start_command("{options} --humans 4 --rivals gentle")
+    var blocks = 0
+    while not process.stdout().contains("=== Scores") {
+      process.type_text("hint\n")
+      expect becomes_true(
+        1s,
+        () => process.stdout().lines().last_items(2).any(line => line.starts_with("Hint: ")),
+      )
+      hint = process.stdout().cut_last(':').1 else panic("a hint was given")
+      if hint.contains("to block") { blocks += 1 }
+      seen = process.stdout().size
+      process.type_text("{hint.lines()[0].cut('(').0}\n")
+      expect becomes_true(1s, () => process.stdout().size > seen)
+    }
+
+    watched = run_command("{options} --humans 0").stdout
+    expect story(process.stdout()) == story(watched)
+    expect blocks > 0 and blocks == watched.count("remembers what")
+  })
+}
+
 test "the seed that's shown repeats the game" with scenarios {
   with_game(() => {
     first = run_command("--humans 0 --trips 1")

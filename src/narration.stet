@@ -2,8 +2,11 @@
 import ./account { is_seated }
 import ./cage { Seat }
 import ./cast { cast }
+import ./cheeks { Cheeks }
+import ./computer { Decision }
 import ./foods { Food, score }
 import ./game { Event, Game, Refusal }
+import ./unloading { best_score }
 
 pub fn name(seat: Seat) -> Text { cast[seat].name }
 
@@ -46,6 +49,23 @@ pub fn tell(event: Event, game: Game) -> Text {
 
 pub fn taunt(seat: Seat, rival: Seat) -> Text {
   "{name(seat)} remembers what {name(rival)} is saving, and {cast[seat].gloat}."
+}
+
+// `cheeks` are the player's own, before the move.
+pub fn advise(hint: Decision, cheeks: Cheeks) -> Text {
+  move = match hint.move {
+    :tuck(food, side) => {
+      after = best_score(cheeks.with_morsel(side, food))
+      "{food.name} {side.name} (haul {best_score(cheeks)} to {after})"
+    }
+    :go_home => "home"
+    :pass => "pass"
+    :unload(side) => "{side.name}"
+    :unload_best => "auto"
+  }
+
+  reason = if hint.thwarted is some(rival) { ", to block {name(rival)}" } else { "" }
+  "Hint: {move}{reason}"
 }
 
 fn scoreboard(game: Game, trip: Size) -> Text {

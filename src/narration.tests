@@ -55,3 +55,15 @@ test "the scoreboard tells each total from the trip's own score, and the verdict
     """
   expect verdict(game).starts_with("Mabel wins")
 }
+
+test "a hint names its move as it's typed" {
+  cheeks = Cheeks([:corn, :corn])
+  expect advise(Decision { move: :go_home }, cheeks) == "Hint: home"
+  expect advise(Decision { move: :pass }, cheeks) == "Hint: pass"
+  expect advise(Decision { move: :unload(:right) }, cheeks) == "Hint: right"
+
+  // This tuck may spill, but the haul supposes that it doesn't.
+  expect advise(Decision { move: :tuck(:corn, :left) }, cheeks) == "Hint: corn left (haul 3 to 6)"
+  expect advise(Decision { move: :tuck(:pea, :right), thwarted: 2 }, cheeks)
+    == "Hint: pea right (haul 3 to 4), to block Gus"
+}

@@ -5,6 +5,7 @@ import ./board
 import ./commands
 import ./computer { Skill }
 import ./game { Event, Game, Move, Turn }
+import ./hints
 import ./memory { Memory }
 import ./narration
 import ./sight { look }
@@ -103,9 +104,16 @@ fn Session.human_turn(edit self, turn: Turn) -> List<Event>? {
           continue
         }
       }
+      some(:hint) => @give_hint(turn)
       some(:help) => Console.print("\n{help}{board.draw(@game, turn, @open_cheeks)}")
       some(:quit) => return none
       none => Console.print("That isn't a command. Type help to list them.")
     }
   }
+}
+
+fn Session.give_hint(self, turn: Turn) {
+  hamster = @game.cage.hamsters[turn.seat]
+  hint = hints.suggest(look(@game), @memory, hamster.burrow[@game.trip])
+  Console.print(narration.advise(hint, hamster.cheeks))
 }

@@ -31,8 +31,9 @@ This is `tmp/main --seed 12`, after `apple left` and `corn left`. The outermost 
 - **Grab.** Each rival who hasn't gone home may take one spilled morsel for free, or `pass`.
 - **Unload** with `left` and `right`, or type `auto` at any point for the best order. Runs of 1, 2, 3, 4, 5… score 1, 3, 6, 10, 15…
 - **Ask** for a `hint`, to see what a sharp computer hamster would do in your seat.
+- **Take back** the last move that a person made with `undo`, until the trip is scored. The people share three undos a trip. The die goes back too, so the same move meets the same roll.
 
-A game has one trip for each hamster, and the most points wins. `hint`, `help` and `quit` work at any question.
+A game has one trip for each hamster, and the most points wins. `hint`, `undo`, `help` and `quit` work at any question.
 
 ## What's proved
 **Moves**

@@ -3,7 +3,7 @@ import ./cheeks { Side }
 import ./foods { Food }
 import ./game { Move }
 
-pub type Command = play(Move) | hint | help | quit
+pub type Command = play(Move) | hint | undo | help | quit
 
 // Returns none if the line isn't a command.
 pub fn parse(line: Str) -> Command? {
@@ -13,6 +13,7 @@ pub fn parse(line: Str) -> Command? {
     ["pass"] => :play(:pass)
     ["auto"] => :play(:unload_best)
     ["hint"] => :hint
+    ["undo"] => :undo
     ["help"] | ["?"] => :help
     ["quit"] => :quit
     [food, side] => parse_tuck(food, side)

@@ -14,6 +14,7 @@ test "commands of one word" {
   expect parse("pass") == :play(:pass)
   expect parse("auto") == :play(:unload_best)
   expect parse(" HINT\t") == :hint
+  expect parse("  Undo ") == :undo
   expect parse("?") == :help
   expect parse("quit") == :quit
 }

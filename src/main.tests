@@ -126,6 +126,18 @@ test "people who follow every hint play as sharp hamsters do, even with --rivals
   })
 }
 
+test "a pass is taken back, though it printed nothing, and so is the spill before it"
+    with scenarios {
+  with_game(() => {
+    // Pip spills the corn on the sixth pick, and Mabel passes.
+    picks = "al\nbl\ncl\nsl\nal\ncl\n"
+    shown = run_command(duel, input: picks + "pass\nundo\nundo\ncl\n").stdout
+    expect shown.contains("Mabel takes back a move (2 left this trip).")
+    expect shown.contains("Pip takes back a move (1 left this trip).")
+    expect shown.count("The corn pops out") == 2 and shown.count("Mabel, grab one") == 3
+  })
+}
+
 test "the seed that's shown repeats the game" with scenarios {
   with_game(() => {
     first = run_command("--humans 0 --trips 1")

@@ -6,6 +6,7 @@ import ./cheeks { Cheeks }
 import ./computer { Decision }
 import ./foods { Food, score }
 import ./game { Event, Game, Refusal }
+import ./timeline { CannotUndo }
 import ./unloading { best_score }
 
 pub fn name(seat: Seat) -> Text { cast[seat].name }
@@ -68,6 +69,10 @@ pub fn advise(hint: Decision, cheeks: Cheeks) -> Text {
   "Hint: {move}{reason}"
 }
 
+pub fn tell_undo(seat: Seat, undos_left: Size) -> Text {
+  "{name(seat)} takes back a move ({undos_left} left this trip)."
+}
+
 fn scoreboard(game: Game, trip: Size) -> Text {
   var text = "\n=== Scores after trip {trip + 1} ===\n         total  trip"
   for seat, hamster in game.cage.hamsters {
@@ -97,4 +102,9 @@ pub fn explain(refusal: Refusal) -> Text {
     :not_offered(food) => "There's no {food.name} to take."
     :empty_cheek(side) => "Your {side.name} cheek is empty."
   }
+}
+
+pub table explain_undo(refusal: CannotUndo) -> Str {
+  :none_left       => "No undos are left on this trip."
+  :nothing_to_undo => "There's nothing to undo on this trip."
 }

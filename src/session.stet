@@ -12,13 +12,12 @@ import ./timeline { Timeline }
 
 const help: Str = embed "help.txt"
 
-// People sit in the first seats, and the computer plays the rest.
-pub type Session { timeline: Timeline, humans: Size, rivals: Skill, open_cheeks: Bool }
+pub type Session { timeline: Timeline, rivals: Skill, open_cheeks: Bool }
 
 pub fn Session.new(take game: Game, humans: Size, rivals: Skill, open_cheeks: Bool) -> Session {
   proved require every hamster in game.cage.hamsters { hamster.cheeks.size() == 0 }
 
-  Session { timeline: Timeline(game), humans, rivals, open_cheeks }
+  Session { timeline: Timeline(game, humans), rivals, open_cheeks }
 }
 
 // Plays until the game is over, a player quits or the input ends.
@@ -30,7 +29,7 @@ pub fn Session.run(edit self) {
     if latest != heading { Console.print(latest) }
     heading = latest
 
-    played = if turn.seat < @humans { @human_turn(turn) } else { @computer_turn(turn) }
+    played = if @timeline.is_human_turn() { @human_turn(turn) } else { @computer_turn(turn) }
     events = played else {
       Console.print("You curl up for a nap, and leave the game unfinished.")
       return
@@ -74,7 +73,8 @@ fn Session.computer_turn(edit self, turn: Turn) -> List<Event> {
   @timeline.play(decision.move) catch _ { panic("a computer hamster's move is always allowed") }
 }
 
-// Asks until the player has made a move. Returns none if they leave instead.
+// Asks until the player has made a move, or taken one back, which has no events. Returns none if
+// they leave instead.
 fn Session.human_turn(edit self, turn: Turn) -> List<Event>? {
   proved require @timeline.game.turn() == turn
   claim if succeeds and result is some(events) {
@@ -95,6 +95,15 @@ fn Session.human_turn(edit self, turn: Turn) -> List<Event>? {
         }
       }
       some(:hint) => @give_hint(turn)
+      some(:undo) => {
+        seat = @timeline.undo() catch refusal {
+          Console.print(narration.explain_undo(refusal))
+          continue
+        }
+
+        Console.print(narration.tell_undo(seat, @timeline.undos_left))
+        return []
+      }
       some(:help) => Console.print("\n{help}{board.draw(@timeline.game, turn, @open_cheeks)}")
       some(:quit) => return none
       none => Console.print("That isn't a command. Type help to list them.")

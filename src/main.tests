@@ -138,6 +138,19 @@ test "a pass is taken back, though it printed nothing, and so is the spill befor
   })
 }
 
+test "a finished game counts everyone's hints and undos, but no refused undo" with scenarios {
+  with_game(() => {
+    for (input, last_line) in [
+      ("hint\nhome\nhint\nhome\n", "Hints: 2. Undos: 0."),
+      ("home\nhint\nundo\nundo\nhome\nhome\n", "Hints: 1. Undos: 1."),
+      ("undo\nhome\nhome\n", "Pip and Mabel share the win."),
+      ("hint\nhome\nundo\nquit\n", "You curl up for a nap, and leave the game unfinished."),
+    ] {
+      expect run_command(duel, input).stdout.lines().last() == last_line
+    }
+  })
+}
+
 test "the seed that's shown repeats the game" with scenarios {
   with_game(() => {
     first = run_command("--humans 0 --trips 1")

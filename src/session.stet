@@ -1,4 +1,5 @@
 // Runs one game at the terminal, a line at a time.
+import big { Nat }
 import io
 import system
 import ./board
@@ -12,7 +13,13 @@ import ./timeline { Timeline }
 
 const help: Str = embed "help.txt"
 
-pub type Session { timeline: Timeline, rivals: Skill, open_cheeks: Bool }
+// Hints are unlimited, so their count has no largest value.
+pub type Session {
+  timeline: Timeline,
+  rivals: Skill,
+  open_cheeks: Bool,
+  hints_given: Nat = Nat.zero(),
+}
 
 pub fn Session.new(take game: Game, humans: Size, rivals: Skill, open_cheeks: Bool) -> Session {
   proved require every hamster in game.cage.hamsters { hamster.cheeks.size() == 0 }
@@ -41,6 +48,9 @@ pub fn Session.run(edit self) {
   }
 
   Console.print("\n{narration.verdict(@timeline.game)}")
+  if not @hints_given.is_zero() or @timeline.undos_made > 0 {
+    Console.print("Hints: {@hints_given}. Undos: {@timeline.undos_made}.")
+  }
 }
 
 // True if the game is nearer its end, and these events can be told.
@@ -111,8 +121,9 @@ fn Session.human_turn(edit self, turn: Turn) -> List<Event>? {
   }
 }
 
-fn Session.give_hint(self, turn: Turn) {
+fn Session.give_hint(edit self, turn: Turn) {
   hamster = @timeline.game.cage.hamsters[turn.seat]
   hint = hints.suggest(look(@timeline.game), @timeline.memory, hamster.burrow[@timeline.game.trip])
   Console.print(narration.advise(hint, hamster.cheeks))
+  @hints_given = @hints_given.add(Nat.from_u64(1))
 }

@@ -18,6 +18,7 @@ pub type Timeline {
   pub readonly humans: Size,
   pub readonly earlier: List<Snapshot> = [],  // one for each move that can be taken back
   pub readonly undos_left: Size = undos_per_trip,
+  pub readonly undos_made: Size = 0,  // in the whole game
 }
   // The computer remembers every pick.
   claim @memory.matches(@game.cage)
@@ -57,6 +58,7 @@ pub fn Timeline.undo(edit self) -> Seat {
   Snapshot { game, memory } = @earlier.pop() else fail CannotUndo.nothing_to_undo
   (@game, @memory) = (game, memory)
   @undos_left -= 1
+  @undos_made += 1
   turn = @game.turn() else panic("a move was made from here")
   turn.seat
 }

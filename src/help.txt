@@ -11,7 +11,15 @@ UNLOAD  Take from either cheek, but only the morsel beside your mouth:
             (corn pea =^.^= pea corn corn)
         Here left, right, right, right, left gives pea x2 and then corn x3.
 SCORE   Runs of 1, 2, 3, 4, 5... score 1, 3, 6, 10, 15... Most points wins.
+        Your haul is the most that your cheeks would unload for now.
+HINT    Shows what a sharp computer hamster would do in your seat, and your
+        haul before and after, if nothing spills. Ask as often as you like.
+UNDO    Takes back the last move that a person made, and all that followed.
+        The same move meets the same roll. The people share three undos a
+        trip, and once a trip is scored, it stands.
+RIVALS  Start the game with --rivals gentle for computer hamsters who take
+        small risks, and never block you on purpose. They're sharp otherwise.
 
   corn left, cl      pick or grab a morsel      home   stop for this trip
   left, right, l, r  unload one morsel          pass   leave a spill alone
-  auto               unload for the best score  help, quit
+  auto               unload for the best score  hint, undo, help, quit

@@ -28,6 +28,7 @@ fn main() -> u8 {
   Console.print("TWO FULL CHEEKS  (=^.^=)  seed {seed}")
   Console.print("Runs of matching food score, but what goes in last comes out first.")
   Console.print("Type a pick such as \"corn left\" or \"cl\", or help for the rules.")
+  Console.print("New to this? Try hint, undo and --rivals gentle.")
 
   game = Game(options.hamsters, options.trips else options.hamsters, seed)
   var session = Session(game, options.humans, options.rivals, options.open_cheeks)

@@ -35,6 +35,17 @@ test "a mistake or a request for help doesn't cost the turn" with scenarios {
   })
 }
 
+test "a newcomer is pointed to hint, undo and gentle rivals, and the help explains them"
+    with scenarios {
+  with_game(() => {
+    lines = run_command(duel, input: "help\n").stdout.lines().map(line => "{line}")
+    expect lines[3] == "New to this? Try hint, undo and --rivals gentle."
+    for topic in ["HINT  ", "UNDO  ", "RIVALS  Start the game with --rivals gentle"] {
+      expect lines.any(line => line.starts_with(topic))
+    }
+  })
+}
+
 test "a person grabs a spill, and is told why a move is refused" with scenarios {
   with_game(() => {
     // Pip spills the corn on the sixth pick.

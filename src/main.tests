@@ -200,3 +200,67 @@ test "rivals are sharp by default, and can only be sharp or gentle" with scenari
     }
   })
 }
+
+// Expects a game to print just these lines.
+fn check_game(options: Str, input: Str, expected: Str) {
+  with_game(() => {
+    played = run_command(options, input)
+    expect played.stdout == expected and played.exit_code == 0 and played.stderr == ""
+  })
+}
+
+const gentle_rivals_shown: Str = embed "transcripts/gentle_rivals.txt"
+
+test "gentle rivals play a whole trip" with scenarios {
+  check_game("--hamsters 3 --humans 0 --trips 1 --seed 5 --rivals gentle", "", gentle_rivals_shown)
+}
+
+const hints_shown: Str = embed "transcripts/hints.txt"
+
+test "hints show the haul, and whom a move would block" with scenarios {
+  check_game(
+    "--hamsters 2 --humans 1 --trips 1 --seed 5 --rivals sharp",
+    "hint\ncorn left\nHINT\nseed left\nhint\nquit\n",
+    hints_shown,
+  )
+}
+
+const three_undos_shown: Str = embed "transcripts/three_undos.txt"
+
+test "undos go further back, until none are left" with scenarios {
+  check_game(
+    "--hamsters 3 --humans 1 --trips 3 --seed 12",
+    "undo\napple left\ncorn left\nundo\nundo\nundo\nseed right\nundo\nnut left\nundo\nquit\n",
+    three_undos_shown,
+  )
+}
+
+const same_roll_shown: Str = embed "transcripts/same_roll.txt"
+
+test "the same move meets the same roll, and an unloading can be undone" with scenarios {
+  check_game(
+    "--hamsters 2 --humans 1 --trips 1 --seed 4 --rivals gentle",
+    "apple left\nberry left\napple left\nundo\napple left\nhome\nundo\nhome\nhint\nleft\nundo\nauto\n",
+    same_roll_shown,
+  )
+}
+
+const two_people_shown: Str = embed "transcripts/two_people.txt"
+
+test "one person takes back another's move" with scenarios {
+  check_game(
+    "--hamsters 2 --humans 2 --trips 1 --seed 4",
+    "apple left\nberry left\nberry left\nnut left\napple left\nhint\nundo\nquit\n",
+    two_people_shown,
+  )
+}
+
+const two_trips_shown: Str = embed "transcripts/two_trips.txt"
+
+test "a scored trip stands, and the next has its own undos" with scenarios {
+  check_game(
+    "--hamsters 2 --humans 1 --trips 2 --seed 7 --rivals gentle",
+    "apple left\nundo\napple left\napple left\nhome\nauto\nundo\nberry left\nundo\nhome\n",
+    two_trips_shown,
+  )
+}

@@ -2,6 +2,7 @@
 import random
 import server/scenarios { becomes_true, run_command, start_command }
 import ./reader { check_transcript }
+import ./replay { exchanges, kept_moves }
 
 // Its first dish is corn x2, apple, seed and berry, and its second is apple, corn and pea x3.
 const duel = "--seed 1 --hamsters 2 --humans 2 --trips 1"
@@ -88,8 +89,9 @@ test "the computer plays the seats that people don't" with scenarios {
 }
 
 // These players favor the left cheek, so that they often spill.
-fn wild_input(seed: Int) -> Text {
-  commands = "al bl cl nl pl sl ".repeat(4) + "ar br cr nr pr sr l r l r auto pass home"
+fn wild_input(seed: Int, more_commands: Str = "") -> Text {
+  commands =
+    "al bl cl nl pl sl ".repeat(4) + "ar br cr nr pr sr l r l r auto pass home {more_commands}"
   var rng = random.new(seed)
   List
     .filled_by(1500, _ => rng.choice(commands.words().list()) else panic("there are commands"))
@@ -159,6 +161,23 @@ test "a finished game counts everyone's hints and undos, but no refused undo" wi
     ] {
       expect run_command(duel, input).stdout.lines().last() == last_line
     }
+  })
+}
+
+test "a game goes just as it would have with only the moves that were kept" (
+  hamsters: HamsterCount,
+  is_gentle: Bool,
+  seed: Int,
+) with scenarios {
+  // Frequent undos go several moves back, and rare ones last until the grabs and the burrow.
+  (humans, aids) = each((1, "hint undo undo undo undo"), (2, "hint undo"))
+  with_game(() => {
+    rivals = if is_gentle { "gentle" } else { "sharp" }
+    options = "--seed {seed} --hamsters {hamsters} --humans {humans} --trips 2 --rivals {rivals}"
+    input = wild_input(seed, aids)
+    kept = kept_moves(exchanges(run_command(options, input).stdout, input))
+    plain_input = kept.map(move => move.command).join("\n")
+    expect exchanges(run_command(options, plain_input).stdout, plain_input) == kept
   })
 }
 

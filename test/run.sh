@@ -14,6 +14,11 @@ tail -n 1 out | grep -Eq 'wins|share the win'
 grep -q 'remembers what Pip is saving' out
 tail -n 1 out | grep -Eq '^(Mabel|Gus|Tilly) '
 
+# These ask for a hint before every move, and take each move back while they can.
+for _ in $(seq 500); do printf 'hint\n%s\nundo\n' al br cl nr pl sr auto; done > moves
+"$PROGRAM" --seed 7 --hamsters 4 --humans 3 --trips 9 --rivals gentle < moves > out
+test "$(tail -n 1 out)" = "Hints: $(grep -c '^Hint: ' out). Undos: 27."
+
 # A folder can't be read as input.
 status=0
 "$PROGRAM" < . > out 2> err || status=$?

@@ -12,7 +12,7 @@ pub const picks_per_dish = 2  // for each hamster
 pub const die_faces = 6
 
 // Four hamsters have 48 picks and 4 turns to unload, each weighed as in `moves_for`.
-const most_moves_per_trip = 48 * 8 + 4
+pub const most_moves_per_trip = 48 * 8 + 4
 
 pub type HamsterCount = Int where 2 <= it <= 4
 pub type TripCount = Int where 1 <= it <= most_trips
@@ -80,6 +80,7 @@ spec fn is_served(dish: Int, trip: Int) -> Bool {
 pub fn Game.new(hamsters: HamsterCount, trips: TripCount, seed: Int) -> Game {
   claim never panics
   claim result.turn() is some(Turn { task: :pick(_), .. })
+  claim result.gone_home.is_empty()
   claim result.cage.hamsters.size == hamsters and result.trips == trips and result.trip == 0
   claim every hamster in result.cage.hamsters { hamster.cheeks.size() == 0 }
   claim result.moves_left() <= trips * most_moves_per_trip
@@ -221,6 +222,12 @@ pub fn Game.play(edit self, move: Move) -> List<Event> {
   claim if succeeds and @turn() is none { @trip == @trips - 1 and @cage.carried() == 0 }
   claim @trips == old @trips
   claim @trip == old @trip or (@trip == old @trip + 1 and @cage.carried() == 0)
+  claim if @trip != old @trip { @moves_left() <= (@trips - @trip) * most_moves_per_trip }
+
+  // A move ends with a trip's scores just when it ends that trip.
+  claim if succeeds {
+    (result.last() is some(:trip_ended(_))) == (@trip != old @trip or @turn() is none)
+  }
 
   // Nobody is asked for a move when they have nothing to do.
   claim if succeeds and @turn() is some(next) { not @is_idle(next) }
@@ -269,6 +276,8 @@ fn Game.move_on(edit self) -> Event? {
   claim @trip == old @trip or (@trip == old @trip + 1 and @cage.carried() == 0)
   claim if @turn() is some(next) { not @is_idle(next) }
   claim result is none or result == :trip_ended(old @trip)
+  claim (result is not none) == (@trip != old @trip or @turn() is none)
+  claim if @trip != old @trip { @moves_left() <= (@trips - @trip) * most_moves_per_trip }
   claim @moves_left() <= (old self).moves_left()
   claim if (old self).turn() is some(turn) and (old self).is_idle(turn) {
     @moves_left() < (old self).moves_left()

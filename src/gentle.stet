@@ -10,6 +10,8 @@ pub data Tuck { food: Food, side: Side, haul: Int }
 
 // Returns none if every tuck would strain these cheeks too much.
 pub fn best_tuck(cheeks: Cheeks, offered: [Food]) -> Tuck? {
+  claim if result is some(tuck) { offered.has(tuck.food) }
+
   var tucks = List<Tuck>()
   for food in Food.all {
     if not offered.has(food) { continue }

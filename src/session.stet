@@ -9,7 +9,7 @@ import ./game { Event, Game, Turn }
 import ./hints
 import ./narration
 import ./sight { look }
-import ./timeline { Timeline }
+import ./timeline { Timeline, is_playable }
 
 const help: Str = embed "help.txt"
 
@@ -23,6 +23,7 @@ pub type Session {
 
 pub fn Session.new(take game: Game, humans: Size, rivals: Skill, open_cheeks: Bool) -> Session {
   proved require every hamster in game.cage.hamsters { hamster.cheeks.size() == 0 }
+  proved require is_playable(game)
 
   Session { timeline: Timeline(game, humans), rivals, open_cheeks }
 }
@@ -31,7 +32,7 @@ pub fn Session.new(take game: Game, humans: Size, rivals: Skill, open_cheeks: Bo
 pub fn Session.run(edit self) {
   var heading = ""
   while @timeline.game.turn() is some(turn) {
-    spec moves_left = @timeline.game.moves_left()
+    spec steps_left = @timeline.steps_left()
     latest = board.heading(@timeline.game, turn)
     if latest != heading { Console.print(latest) }
     heading = latest
@@ -42,8 +43,8 @@ pub fn Session.run(edit self) {
       return
     }
 
-    // Each time around makes a move, so this loop ends with the game.
-    prove @timeline.game.moves_left() < moves_left
+    // Each time around makes a move or spends an undo, so this loop ends with the game.
+    prove @timeline.steps_left() < steps_left
     for event in events { Console.print(narration.tell(event, @timeline.game)) }
   }
 
@@ -54,14 +55,14 @@ pub fn Session.run(edit self) {
 }
 
 // True if the game is nearer its end, and these events can be told.
-spec fn has_moved(before: Game, after: Game, events: [Event]) -> Bool {
-  after.moves_left() < before.moves_left()
-    and every event in events { narration.can_tell(event, after) }
+spec fn has_moved(before: Timeline, after: Timeline, events: [Event]) -> Bool {
+  after.steps_left() < before.steps_left()
+    and every event in events { narration.can_tell(event, after.game) }
 }
 
 fn Session.computer_turn(edit self, turn: Turn) -> List<Event> {
   proved require @timeline.game.turn() == turn
-  claim has_moved(old @timeline.game, @timeline.game, result)
+  claim has_moved(old @timeline, @timeline, result)
 
   // The computer is given what a player sees and a true memory, and nothing more is slipped in.
   claim before computer.decide(sight, memory) {
@@ -87,13 +88,11 @@ fn Session.computer_turn(edit self, turn: Turn) -> List<Event> {
 // they leave instead.
 fn Session.human_turn(edit self, turn: Turn) -> List<Event>? {
   proved require @timeline.game.turn() == turn
-  claim if succeeds and result is some(events) {
-    has_moved(old @timeline.game, @timeline.game, events)
-  }
+  claim if succeeds and result is some(events) { has_moved(old @timeline, @timeline, events) }
 
   Console.print(board.draw(@timeline.game, turn, @open_cheeks))
   loop {
-    invariant identical(@timeline.game, old @timeline.game)
+    invariant identical(@timeline, old @timeline)
 
     Console.print(board.question(turn))
     line = try io.read_stdin_line(system.no_limit)
@@ -122,6 +121,30 @@ fn Session.human_turn(edit self, turn: Turn) -> List<Event>? {
 }
 
 fn Session.give_hint(edit self, turn: Turn) {
+  proved require @timeline.game.turn() == turn
+  claim never panics except ["deep recursion"]
+
+  // A hint leaves no trace on play.
+  claim identical(self, Session { ..old self, hints_given: @hints_given })
+
+  // It rests on what the player sees, the picks that everyone saw, and the player's own pile.
+  claim before hints.suggest(sight, memory, pile) {
+    game = old @timeline.game
+    sight == look(game)
+      and memory.matches(game.cage)
+      and pile == game.cage.hamsters[turn.seat].burrow[game.trip]
+  }
+
+  // One hint is told. It's the one that was worked out from those alone, and it may be played.
+  claim narration.advise.calls.size == 1
+  claim before narration.advise(hint, cheeks) {
+    game = old @timeline.game
+    last hints.suggest returned suggested
+      and suggested == hint
+      and game.allows(hint.move)
+      and cheeks == game.cage.hamsters[turn.seat].cheeks
+  }
+
   hamster = @timeline.game.cage.hamsters[turn.seat]
   hint = hints.suggest(look(@timeline.game), @timeline.memory, hamster.burrow[@timeline.game.trip])
   Console.print(narration.advise(hint, hamster.cheeks))

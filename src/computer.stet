@@ -27,12 +27,25 @@ pub data Decision { move: Move, thwarted: Seat? = none }
 // worthwhile.
 data Choice { food: Food, side: Side, prospect: F64, is_wanted: Bool, victim: Seat, harm: F64 }
 
+// A gentle hamster never gloats, and its move depends on no cheeks but its own.
+spec fn is_gentle(decision: Decision, sight: Sight, mine: Cheeks) -> Bool {
+  decision.thwarted is none
+    and if sight.task is :unload {
+      decision.move == :unload_best
+    } else if gentle.best_tuck(mine, sight.offered) is some(best) {
+      decision.move == :tuck(best.food, best.side)
+    } else {
+      decision.move is :go_home | :pass
+    }
+}
+
 // It isn't given the game, and can't reach outside, so it knows only what it sees and remembers.
 pub fn decide(sight: Sight, memory: Memory, skill: Skill = :sharp) -> Decision uses nothing {
   require sight.seat < memory.cheeks.size <= cast.size
   proved require every cheeks in memory.cheeks { cheeks.size() <= most_morsels }
   claim sight.invites(result.move)
   claim if result.thwarted is some(rival) { rival < memory.cheeks.size }
+  claim if skill == :gentle { is_gentle(result, sight, memory.cheeks[sight.seat]) }
   claim never panics except ["deep recursion"]
   claim terminates
 

@@ -65,8 +65,10 @@ fn Session.computer_turn(edit self, turn: Turn) -> List<Event> {
   claim has_moved(old @timeline, @timeline, result)
 
   // The computer is given what a player sees and a true memory, and nothing more is slipped in.
-  claim before computer.decide(sight, memory) {
-    sight == look(old @timeline.game) and memory.matches((old @timeline.game).cage)
+  claim before computer.decide(sight, memory, skill) {
+    sight == look(old @timeline.game)
+      and memory.matches((old @timeline.game).cage)
+      and skill == old @rivals
   }
 
   // One move is made, and it's the one that the computer chose from those alone.

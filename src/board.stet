@@ -46,6 +46,8 @@ fn standings(game: Game, cheeks: Cheeks) -> Text {
 }
 
 fn dishes(game: Game, dish: Size) -> Text {
+  proved require dish < game.cage.dishes.size
+
   next = if game.dish_after(dish) is some(morsels) { menu(morsels) } else { "the burrow" }
   "  Dish: {menu(game.cage.dishes[dish])}\n  Next: {next}"
 }

@@ -4,7 +4,7 @@ A food-drafting game for the terminal. Hamsters take turns picking morsels from 
 
     stet build
     tmp/main                            # you are Pip, against Mabel and Gus
-    tmp/main --rivals gentle            # rivals who never block on purpose
+    tmp/main --rivals gentle            # rivals who take small risks, and never block on purpose
     tmp/main --hamsters 4 --humans 2    # two people at one keyboard, and two rivals
     tmp/main --trips 1 --open-cheeks    # a short game, with nothing to remember
     tmp/main --humans 0 --seed 5        # watch a game, the same one each time
@@ -30,7 +30,7 @@ This is `tmp/main --seed 12`, after `apple left` and `corn left`. The outermost 
 - **Spill.** Each morsel past four in a cheek is 1 strain, and so is each past a difference of two between your cheeks. After a pick, a die roll that's no more than your strain makes you spill until no strain is left.
 - **Grab.** Each rival who hasn't gone home may take one spilled morsel for free, or `pass`.
 - **Unload** with `left` and `right`, or type `auto` at any point for the best order. Runs of 1, 2, 3, 4, 5… score 1, 3, 6, 10, 15…
-- **Ask** for a `hint`, to see what a sharp computer hamster would do in your seat.
+- **Ask** for a `hint`, to see what the computer would do in your seat. It plays sharply for this, even against gentle rivals.
 - **Take back** the last move that a person made with `undo`, until the trip is scored. The people share three undos a trip. The die goes back too, so the same move meets the same roll.
 
 A game has one trip for each hamster, and the most points wins. `hint`, `undo`, `help` and `quit` work at any question.
@@ -49,13 +49,20 @@ A game has one trip for each hamster, and the most points wins. `hint`, `undo`, 
 - The winners are just those whose total nobody beats, and there's always at least one.
 
 **The end**
-- Every game ends, after at most 388 moves for each trip, however everyone plays. Refused moves don't count, so a person can still stall.
+- Every game ends, after at most 388 moves for each trip, however everyone plays. With undos, it's at most 1,555 moves and undos for each trip. Hints and refusals don't count, so a person can still stall.
 - No trip is skipped, and none ends with food in a cheek.
 
 **The computer**
-- Its memory always matches the real cheeks, and is worked out from the moves' events.
+- Its memory always matches the real cheeks, even after an undo, and is worked out from the moves' events.
 - Besides that memory, it gets only the morsels on offer, the trip's next dish and the turns to come. What it gets is the same whatever the die will roll, whatever the later dishes hold, and however a dish is shuffled.
 - It always finds a move, that's the move that is made, and it's never refused.
+- A gentle hamster takes the largest haul among the tucks that leave a strain of 0 or 1, and goes home or passes only if there's none. Ties go to the emptier cheek, then the left, then the first food in the game's list. It looks at no rival's cheeks, never gloats, and unloads automatically.
+
+**Hints and undos**
+- A hint changes nothing but the count of hints, and its move is always one that you may make.
+- It's worked out from just what the computer would get in your seat, and your own pile at the burrow. At a pick or a grab, it's the sharp computer's move.
+- An undo puts the game, the die and the computer's memory back exactly as they were before the latest standing move of a person's.
+- It's refused just when the trip's three undos are used, or no person has a standing move on this trip, and then it changes nothing. The move that scores a trip leaves nothing to undo, and three undos for the next.
 
 **Crashes**
 - No option, seed or typed line can make the game overflow a number, index out of range or run out of stack, from the deal to the verdict. That leaves out running out of memory, and output that can't be written.
@@ -63,5 +70,8 @@ A game has one trip for each hamster, and the most points wins. `hint`, `undo`, 
 ## What's only tested
 - The deal, the order of turns, the odds of a spill, how much spills and from which cheek, and who may grab what. Apart from the deal, whole games are compared with a plain referee.
 - That the screen shows a person every event, and every dish that the computer sees. Whole games are followed from their printed lines alone. The proofs stop before anything is put into words, so the printed scores, the winner's name and the reason for a refusal are only tested too.
-- That the computer plays sensibly: that it blocks, takes free points, gloats truthfully and keeps to each hamster's character.
+- That the sharp computer plays sensibly: that it blocks, takes free points, gloats truthfully and keeps to each hamster's character.
+- How much strain there is, beyond whether there's any, and that the foods are listed in the order of the alphabet. A gentle hamster's choice is compared with a plain reading of its rule.
+- That a whole game with hints and undos prints the same turns as one with only the moves that were kept.
+- That a hint at the burrow is the cheek that `auto` would take, and the hauls, totals and closing counts that are printed.
 - Reading commands and options.

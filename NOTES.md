@@ -1,7 +1,7 @@
 # Notes
 
 ## Open questions about the spec
-None.
+- What should a food's name do when some of that food is behind another? The ticket says that it "unloads that food from my cheeks in one go", but reaching those morsels would break rule 1, and clearing the way would break rule 10. For now they stay in the cheek, as told below. Is that what's wanted, and is the refusal's wording right?
 
 ## Rules that must always hold
 1. Only the outermost morsel in a cheek can be unloaded or spilled.
@@ -13,6 +13,8 @@ None.
 7. Every game ends, however I use my undos.
 8. Hints and undos leave no trace on play: my game goes just as it would have with the same seed and only the moves that I kept.
 9. A hint is always a move that I may make, and rests on nothing that I couldn't have seen.
+10. Naming a food never unloads any other food.
+11. One undo takes back all that a name unloaded, until the trip is scored.
 
 ## Other rules that a player would notice
 - There are 2 to 4 hamsters and 1 to 9 trips. People play the first seats, in the order Pip, Mabel, Gus, Tilly.
@@ -24,6 +26,9 @@ None.
 - Rivals grab in seat order, starting after the spiller. What nobody grabs stays in the dish, for anyone's ordinary pick.
 - At a pick or a grab, I see the dish in play and the next one of the same trip. The computer sees no more than that.
 - Going home is always safe. Everyone unloads once the picking is over, and nothing spills while unloading.
+- At the burrow, a food's name unloads the left cheek for as long as that food is outermost, and then the right. Any of it that's behind another food stays there. A run of that food goes on.
+- A name that would unload nothing is refused: `There's no corn in your cheeks.` if I carry none, and `Your corn is behind other food.` if I do.
+- A name alone may be shortened as in a pick. At a pick or a grab, it gets the same reply as `left` alone.
 - A run never goes on from one trip to the next.
 - Hamsters who tie for the most points share the win.
 - The board is drawn only for a person's turn, so `--humans 0` tells the moves without the dishes or the cheeks, even with `--open-cheeks`.
@@ -34,7 +39,7 @@ None.
 - Among sharp hamsters, Mabel blocks most readily, Gus takes the most risks and Tilly the fewest. A hamster gloats only when blocking made it give up a move that it liked better.
 - A gentle hamster considers only the tucks that leave it a strain of 0 or 1, and takes the one with the largest haul. Ties go to the emptier cheek, then the left, then the first food in the alphabet. With no such tuck, it goes home or passes. It never blocks on purpose or gloats, and still unloads for the best score.
 - A hint is the move that a sharp hamster would make in my seat, with that seat's character, even against gentle rivals. For a tuck, it shows my haul before and after, supposing that nothing spills, and names the rival that the hamster would gloat over. At the burrow, it's the next cheek that `auto` would take. Hints are unlimited.
-- An undo takes back the latest standing move that any person made on this trip, and all that followed it. A pass counts as a move, and so does a whole `auto`. The computer forgets it all, and the die goes back. That turn is then shown again.
+- An undo takes back the latest standing move that any person made on this trip, and all that followed it. A pass counts as a move, and so does a whole `auto`, or all that a food's name unloads. The computer forgets it all, and the die goes back. That turn is then shown again.
 - The people share three undos a trip, and unused ones don't carry over. Once a trip's scores are shown, it stands. An undo that's refused isn't spent, and "none left" is said ahead of "nothing to undo".
 - If a finished game had any hint or undo, the line after the verdict counts them, for everyone together. Refused undos don't count, and an undo lowers neither count.
 - A seed and the same moves repeat a game.

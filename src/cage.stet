@@ -102,6 +102,20 @@ pub fn Cage.unload(edit self, seat: Seat, side: Side, trip: Size) -> Food {
   food
 }
 
+// Unloads the left cheek and then the right, each for as long as this food is outermost. Returns
+// the side that each morsel came from.
+pub fn Cage.unload_food(edit self, seat: Seat, food: Food, trip: Size) -> List<Side> {
+  var order = List<Side>()
+  for side in Side.all {
+    while @hamsters[seat].cheeks.on(side).last() == food {
+      _ = @unload(seat, side, trip)
+      order.push(side)
+    }
+  }
+
+  order
+}
+
 // True if `after` has emptied its cheeks, and `before` had no way to score more on this trip.
 pub spec fn unloaded_best(before: Hamster, after: Hamster, trip: Size) -> Bool {
   trip < before.burrow.size

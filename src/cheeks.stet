@@ -36,6 +36,10 @@ pub fn Cheeks.size(self) -> Int { @left.size + @right.size }
 
 pub spec fn Cheeks.count(self, food: Food) -> Int { @left.count_of(food) + @right.count_of(food) }
 
+pub spec fn Cheeks.has_outermost(self, food: Food) -> Bool {
+  @left.last() == food or @right.last() == food
+}
+
 // True if these cheeks are `inner` with one more morsel, which is outermost on this side.
 pub spec fn Cheeks.extends(self, inner: Cheeks, side: Side, food: Food) -> Bool {
   match side {

@@ -33,6 +33,11 @@ spec fn is_outcome(before: Hamster, after: Hamster, task: Task, move: Move, trip
       and before.cheeks.extends(after.cheeks, side, food)
       and changes_one_pile(before, after, trip)
       and after.burrow[trip] == before.burrow[trip] + [food]
+    :unload_food(food) => changes_one_pile(before, after, trip)
+      and gives_up(before.cheeks.left, after.cheeks.left, food)
+      and gives_up(before.cheeks.right, after.cheeks.right, food)
+      and after.burrow[trip]
+        == before.burrow[trip] + List.filled(before.cheeks.size() - after.cheeks.size(), food)
     :unload_best => after.cheeks.size() == 0 and changes_one_pile(before, after, trip)
   }
 }
@@ -48,6 +53,13 @@ spec fn is_tucked(before: Cheeks, after: Cheeks, task: Task, side: Side, food: F
       and after.left.is_prefix_of(left)
       and after.right.is_prefix_of(right)
       and after.are_comfortable())
+}
+
+// A cheek loses only this food, from the outside, until it's empty or another food is in the way.
+spec fn gives_up(before: [Food], after: [Food], food: Food) -> Bool {
+  after.is_prefix_of(before)
+    and every at in after.size..before.size { before[at] == food }
+    and after.last() != food
 }
 
 spec fn changes_one_pile(before: Hamster, after: Hamster, trip: Size) -> Bool {

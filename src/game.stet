@@ -21,7 +21,7 @@ pub type TripCount = Int where 1 <= it <= most_trips
 pub type Task = pick(dish: Size) | grab(dish: Size) | unload
 pub data Turn { seat: Seat, task: Task }
 
-pub type Move = tuck(Food, Side) | go_home | pass | unload(Side) | unload_best
+pub type Move = tuck(Food, Side) | go_home | pass | unload(Side) | unload_food(Food) | unload_best
 
 // What everyone at the dish can see happening.
 pub type Event =
@@ -33,7 +33,13 @@ pub type Event =
   | unloaded(Seat, List<Side>)
   | trip_ended(trip: Size)
 
-pub type Refusal = game_over | not_now(Task) | not_offered(Food) | empty_cheek(Side)
+pub type Refusal =
+  | game_over
+  | not_now(Task)
+  | not_offered(Food)
+  | empty_cheek(Side)
+  | not_carried(Food)
+  | buried(Food)
 
 pub type Game {
   pub readonly cage: Cage,
@@ -206,6 +212,7 @@ pub spec fn Game.allows(self, move: Move) -> Bool {
     :grab(_) => move is :pass or (move is :tuck(food, _) and @spilled.has(food))
     :unload => move is :unload_best
       or (move is :unload(side) and not @cage.hamsters[seat].cheeks.on(side).is_empty())
+      or (move is :unload_food(food) and @cage.hamsters[seat].cheeks.has_outermost(food))
   }
 }
 
@@ -260,6 +267,7 @@ pub fn Game.play(edit self, move: Move) -> List<Event> {
       []
     }
     (:unload, :unload(side)) => [@unload(seat, side)]
+    (:unload, :unload_food(food)) => [@unload_food(seat, food)]
     (:unload, :unload_best) => [:unloaded(seat, @cage.unload_best(seat, @trip))]
     else => fail Refusal.not_now(task)
   }
@@ -416,6 +424,14 @@ fn Game.unload(edit self, seat: Seat, side: Side) -> Event {
 
   _ = @cage.unload(seat, side, @trip)
   :unloaded(seat, [side])
+}
+
+fn Game.unload_food(edit self, seat: Seat, food: Food) -> Event {
+  cheeks = @cage.hamsters[seat].cheeks
+  if not cheeks.left.has(food) and not cheeks.right.has(food) { fail Refusal.not_carried(food) }
+  if cheeks.left.last() != food and cheeks.right.last() != food { fail Refusal.buried(food) }
+
+  :unloaded(seat, @cage.unload_food(seat, food, @trip))
 }
 
 // A turn is skipped if it's at a dish that the hamster has left, or if there's nothing to move.

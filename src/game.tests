@@ -49,10 +49,39 @@ test "automatic unloading carries on a run that was started by hand" {
   expect game.turn() is none
 }
 
+// Seat 0 is at the burrow with these cheeks, and seat 1 has a pea to unload after it.
+fn burrow_game(left: [Food], right: [Food]) -> Game {
+  var game = simple_game()
+  for food in left { game.cage.tuck(0, :left, 0, food) }
+  for food in right { game.cage.tuck(0, :right, 1, food) }
+  game.play_all([:go_home, :tuck(:pea, :left), :go_home])
+  game
+}
+
+test "a named food comes from the left cheek and then the right, and carries on its run" {
+  var game = burrow_game([:pea, :corn], [:corn, :corn, :corn])
+  game.play_all([:unload(:right)])
+  expect game.play(:unload_food(:corn)) == [:unloaded(0, [:left, :right, :right])]
+  expect game.cage.hamsters[0].points() == 10
+  expect game.turn() == Turn { seat: 0, task: :unload }
+  expect game.play(:unload_food(:pea)) == [:unloaded(0, [:left])]
+  expect game.play(:unload_food(:pea)) == [:unloaded(1, [:left]), :trip_ended(0)]
+}
+
+test "a name doesn't reach past another food" {
+  var game = burrow_game([:corn, :pea, :corn], [:corn, :pea])
+  expect game.play(:unload_food(:corn)) == [:unloaded(0, [:left])]
+  expect game.play(:unload_food(:corn)) fails :buried(:corn)
+  expect game.play(:unload_food(:nut)) fails :not_carried(:nut)
+  expect game.cage.hamsters[0]
+    == Hamster { cheeks: Cheeks([:corn, :pea], [:corn, :pea]), burrow: [[:corn]] }
+}
+
 test "moves against the rules are refused" {
   var game = simple_game()
   expect game.play(:tuck(:nut, :left)) fails :not_offered(:nut)
   expect game.play(:unload_best) fails :not_now(:pick(0))
+  expect game.play(:unload_food(:pea)) fails :not_now(:pick(0))
   game.play_all([:tuck(:pea, :left), :go_home, :go_home])
   expect game.play(:unload(:right)) fails :empty_cheek(:right)
   expect game.play(:tuck(:pea, :left)) fails :not_now(:unload)
@@ -240,12 +269,34 @@ fn Referee.grab(edit self, seat: Seat, dish: Size, edit spilled: List<Food>) {
 fn Referee.unload(edit self, seat: Seat, trip: Size) {
   var pile = List<Food>()
   while @cheeks[seat].any(cheek => not cheek.is_empty()) {
+    if @whim.below(2) == 0 {
+      @name_food(seat, edit pile)
+      continue
+    }
+
     side = Side.all[@whim.below(2)]
     pile.push(@cheeks[seat][Int(side)].pop() else continue)
     expect @play(seat, :unload, :unload(side)) == [:unloaded(seat, [side])]
   }
 
   expect @game.cage.hamsters[seat].burrow[trip] == pile
+}
+
+fn Referee.name_food(edit self, seat: Seat, edit pile: List<Food>) {
+  food = Food.all[@whim.below(6)]
+  var order = List<Side>()
+  while @cheeks[seat].find_where(cheek => cheek.last() == food) is some(at) {
+    pile.push(@cheeks[seat][at].pop() else panic("that cheek has a morsel"))
+    order.push(Side.all[at])
+  }
+
+  if not order.is_empty() {
+    expect @play(seat, :unload, :unload_food(food)) == [:unloaded(seat, order)]
+  } else if @cheeks[seat].any(cheek => cheek.has(food)) {
+    expect @game.play(:unload_food(food)) fails :buried(food)
+  } else {
+    expect @game.play(:unload_food(food)) fails :not_carried(food)
+  }
 }
 
 test "a whole game agrees with a plain referee" (

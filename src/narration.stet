@@ -62,6 +62,7 @@ pub fn advise(hint: Decision, cheeks: Cheeks) -> Text {
     :go_home => "home"
     :pass => "pass"
     :unload(side) => "{side.name}"
+    :unload_food(food) => "{food.name}"
     :unload_best => "auto"
   }
 
@@ -101,6 +102,8 @@ pub fn explain(refusal: Refusal) -> Text {
     :not_now(:unload) => "You're at the burrow. Type left, right or auto."
     :not_offered(food) => "There's no {food.name} to take."
     :empty_cheek(side) => "Your {side.name} cheek is empty."
+    :not_carried(food) => "There's no {food.name} in your cheeks."
+    :buried(food) => "Your {food.name} is behind other food."
   }
 }
 

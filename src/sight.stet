@@ -20,7 +20,7 @@ pub spec fn Sight.invites(self, move: Move) -> Bool {
     :go_home => @task is :pick(_)
     :pass => @task is :grab(_)
     :unload_best => @task is :unload
-    :unload(_) => false
+    :unload(_) | :unload_food(_) => false
   }
 }
 

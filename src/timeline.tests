@@ -52,6 +52,19 @@ test "a whole auto is one move, which the next person can take back" {
   expect timeline.game.cage.hamsters[0].points() == 0
 }
 
+test "one undo takes back all that a name unloaded, until the trip is scored" {
+  var timeline = duel(humans: 2)
+  timeline.play_all([:tuck(:corn, :left), :tuck(:apple, :right), :tuck(:corn, :right)])
+  timeline.play_all([:go_home, :go_home, :unload_food(:corn)])
+  expect timeline.undo() == 0
+  expect timeline.game.cage.hamsters[0].cheeks == Cheeks([:corn], [:corn])
+  expect timeline.memory.cheeks[0] == Cheeks([:corn], [:corn])
+  expect timeline.game.cage.hamsters[0].points() == 0
+
+  timeline.play_all([:unload_food(:corn), :unload_food(:apple)])
+  expect timeline.undo() fails :nothing_to_undo
+}
+
 test "a scored trip stands, whoever ended it, and the next has three undos and no more" {
   var timeline = duel(humans: each(1, 2), trips: 2)
   for _ in 0..each(0..=3) {

@@ -34,7 +34,7 @@ pub fn question(turn: Turn) -> Text {
   match turn.task {
     :pick(_) => "{name(turn.seat)}, your pick? (FOOD left, FOOD right, home)"
     :grab(_) => "{name(turn.seat)}, grab one for free? (FOOD left, FOOD right, pass)"
-    :unload => "{name(turn.seat)}, unload which cheek? (left, right, auto)"
+    :unload => "{name(turn.seat)}, unload which cheek? (left, right, FOOD, auto)"
   }
 }
 

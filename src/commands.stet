@@ -19,6 +19,8 @@ pub fn parse(line: Str) -> Command? {
     [food, side] => parse_tuck(food, side)
     [word] => if parse_side(word) is some(side) {
       :play(:unload(side))
+    } else if parse_food(word) is some(food) {
+      :play(:unload_food(food))
     } else {
       parse_initials(word)
     }

@@ -7,6 +7,14 @@ test "every tuck can be typed in full or by its initials" {
   expect parse("{food.name[..1]}{side.name[..1]}") == expected
 }
 
+test "a food's name alone unloads it, however it's shortened" {
+  food = each(Food.all)
+  for size in 1..=food.name.size {
+    expect parse(food.name[..size]) == :play(:unload_food(food))
+    expect parse(" {food.name[..size].upper_ascii()}\t") == :play(:unload_food(food))
+  }
+}
+
 test "commands of one word" {
   expect parse("l") == :play(:unload(:left))
   expect parse("ri") == :play(:unload(:right))
@@ -20,7 +28,7 @@ test "commands of one word" {
 }
 
 test "nothing else is taken for a move" {
-  expect parse(each("", " ", "corn", "corn up", "corns left", "corn left now", "é", "h", "xl"))
+  expect parse(each("", " ", "berries", "corn up", "corns left", "corn left now", "é", "h", "xl"))
     is none
 }
 

@@ -57,13 +57,26 @@ test "a person grabs a spill, and is told why a move is refused" with scenarios 
       "There's a spill. Name a spilled food and a cheek, or type pass.",
       "There's no pea to take.",
       "Mabel grabs the spilled corn, and tucks it in on the right!",
-      "You're at the burrow. Type left, right or auto.",
+      "You're at the burrow. Type left, right, a food or auto.",
       "Your right cheek is empty.",
     ] {
       expect played.stdout.lines().has(reply)
     }
 
     expect played.exit_code == 0 and played.stdout.ends_with("all winter.\n")
+  })
+}
+
+test "a name leaves what's behind another food, and says so" with scenarios {
+  with_game(() => {
+    // Pip's left cheek has corn behind an apple, and the right has corn.
+    picks = "cl\nhome\ncr\nal\nhome\n"
+    input = picks + "corn\ncorn\napple\ncorn\n"
+    replies = exchanges(run_command(duel, input).stdout, input).map(exchange => exchange.reply)
+    expect replies[5].starts_with("Pip unloads: R\n")
+    expect replies[6] == "Your corn is behind other food.\n"
+    expect replies[7].starts_with("Pip unloads: L\n")
+    expect replies[8].contains("Pip        3    +3  corn, apple, corn\n")
   })
 }
 
@@ -90,8 +103,8 @@ test "the computer plays the seats that people don't" with scenarios {
 
 // These players favor the left cheek, so that they often spill.
 fn wild_input(seed: Int, more_commands: Str = "") -> Text {
-  commands =
-    "al bl cl nl pl sl ".repeat(4) + "ar br cr nr pr sr l r l r auto pass home {more_commands}"
+  commands = "al bl cl nl pl sl ".repeat(4)
+    + "ar br cr nr pr sr l r l r a b c n p s auto pass home {more_commands}"
   var rng = random.new(seed)
   List
     .filled_by(1500, _ => rng.choice(commands.words().list()) else panic("there are commands"))

@@ -99,7 +99,7 @@ pub fn explain(refusal: Refusal) -> Text {
     :game_over => "The game is over."
     :not_now(:pick(_)) => "You're at the dish. Name a food and a cheek, or type home."
     :not_now(:grab(_)) => "There's a spill. Name a spilled food and a cheek, or type pass."
-    :not_now(:unload) => "You're at the burrow. Type left, right or auto."
+    :not_now(:unload) => "You're at the burrow. Type left, right, a food or auto."
     :not_offered(food) => "There's no {food.name} to take."
     :empty_cheek(side) => "Your {side.name} cheek is empty."
     :not_carried(food) => "There's no {food.name} in your cheeks."

@@ -95,7 +95,7 @@ Mabel scurries home.
   (apple berry =^o^= )
   Unloaded: nothing (0 points)
   Best score in reach: 2
-Pip, unload which cheek? (left, right, auto)
+Pip, unload which cheek? (left, right, FOOD, auto)
 Pip takes back a move (1 left this trip).
 
 --- Trip 1 of 1, dish 2 of 6 ---
@@ -127,21 +127,21 @@ Mabel scurries home.
   (apple berry =^o^= )
   Unloaded: nothing (0 points)
   Best score in reach: 2
-Pip, unload which cheek? (left, right, auto)
+Pip, unload which cheek? (left, right, FOOD, auto)
 Hint: left
-Pip, unload which cheek? (left, right, auto)
+Pip, unload which cheek? (left, right, FOOD, auto)
 Pip unloads: L
 
   (apple =^o^= )
   Unloaded: berry (1 point)
   Best score in reach: 2
-Pip, unload which cheek? (left, right, auto)
+Pip, unload which cheek? (left, right, FOOD, auto)
 Pip takes back a move (0 left this trip).
 
   (apple berry =^o^= )
   Unloaded: nothing (0 points)
   Best score in reach: 2
-Pip, unload which cheek? (left, right, auto)
+Pip, unload which cheek? (left, right, FOOD, auto)
 Pip unloads: L L
 Mabel unloads: L L L L L R R R R
 

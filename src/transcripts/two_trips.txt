@@ -81,7 +81,7 @@ Mabel scurries home.
   (apple apple =^o^= )
   Unloaded: nothing (0 points)
   Best score in reach: 3
-Pip, unload which cheek? (left, right, auto)
+Pip, unload which cheek? (left, right, FOOD, auto)
 Pip unloads: L L
 Mabel unloads: L L R R R L L R L
 

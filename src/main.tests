@@ -296,3 +296,63 @@ test "a scored trip stands, and the next has its own undos" with scenarios {
     two_trips_shown,
   )
 }
+
+const named_foods_shown: Str = embed "transcripts/named_foods.txt"
+
+test "a name unloads the left cheek and then the right" with scenarios {
+  check_game(
+    "--hamsters 2 --humans 1 --trips 1 --seed 3",
+    "apple left\ncorn right\napple left\ncorn right\ncorn left\nhome\ncorn\napple\n",
+    named_foods_shown,
+  )
+}
+
+const short_names_shown: Str = embed "transcripts/short_names.txt"
+
+test "a name ignores case and spaces, and may be shortened" with scenarios {
+  check_game(
+    "--hamsters 2 --humans 1 --trips 1 --seed 6 --rivals gentle",
+    "apple left\ncorn right\ncorn left\npea right\ncorn left\nhome\n PEA \nco\na\n",
+    short_names_shown,
+  )
+}
+
+const name_undone_shown: Str = embed "transcripts/name_undone.txt"
+
+test "a name carries on a run, and one undo takes it back" with scenarios {
+  check_game(
+    "--hamsters 2 --humans 1 --trips 1 --seed 3 --rivals gentle",
+    "apple left\nnut right\napple left\nnut right\nnut left\nhome\nright\nnut\nundo\nhint\nn\nauto\n",
+    name_undone_shown,
+  )
+}
+
+const names_refused_shown: Str = embed "transcripts/names_refused.txt"
+
+test "a name is refused at a pick, with a cheek, or if none is carried" with scenarios {
+  check_game(
+    "--hamsters 2 --humans 1 --trips 1 --seed 13",
+    "apple\napple left\nberry right\napple left\nberry right\napple left\nhome\nseed\nberry right\nberries\nberry\nberry\napple\n",
+    names_refused_shown,
+  )
+}
+
+const name_at_grab_shown: Str = embed "transcripts/name_at_grab.txt"
+
+test "a name alone doesn't grab" with scenarios {
+  check_game(
+    "--hamsters 2 --humans 1 --trips 1 --seed 12",
+    "corn left\nnut right\napple left\napple right\nberry left\nnut\npass\nquit\n",
+    name_at_grab_shown,
+  )
+}
+
+const name_ends_trip_shown: Str = embed "transcripts/name_ends_trip.txt"
+
+test "a name that ends a turn can be undone, but not one that scores the trip" with scenarios {
+  check_game(
+    "--hamsters 2 --humans 2 --trips 2 --seed 4",
+    "apple left\nberry left\nberry right\nhome\nhome\napple\nberry\nundo\nberry\nberry\nundo\nquit\n",
+    name_ends_trip_shown,
+  )
+}

@@ -29,7 +29,7 @@ This is `tmp/main --seed 12`, after `apple left` and `corn left`. The outermost 
 - **Pick** with `corn left`, or just `cl`. A trip has six dishes, and everyone picks twice from each. That's more than fits comfortably, so type `home` when you've pushed your luck far enough.
 - **Spill.** Each morsel past four in a cheek is 1 strain, and so is each past a difference of two between your cheeks. After a pick, a die roll that's no more than your strain makes you spill until no strain is left.
 - **Grab.** Each rival who hasn't gone home may take one spilled morsel for free, or `pass`.
-- **Unload** with `left` and `right`, or type `auto` at any point for the best order. Runs of 1, 2, 3, 4, 5… score 1, 3, 6, 10, 15…
+- **Unload** a morsel with `left` or `right`, or a food with its name, as in `corn` or just `c`. A name is one move, which takes that food from the left cheek and then the right, but leaves any that's behind another food. Type `auto` at any point for the best order. Runs of 1, 2, 3, 4, 5… score 1, 3, 6, 10, 15…
 - **Ask** for a `hint`, to see what the computer would do in your seat. It plays sharply for this, even against gentle rivals.
 - **Take back** the last move that a person made with `undo`, until the trip is scored. The people share three undos a trip. The die goes back too, so the same move meets the same roll.
 

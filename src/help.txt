@@ -10,6 +10,8 @@ GRAB    Each rival who hasn't gone home may grab one spilled morsel, with no
 UNLOAD  Take from either cheek, but only the morsel beside your mouth:
             (corn pea =^.^= pea corn corn)
         Here left, right, right, right, left gives pea x2 and then corn x3.
+        So does pea, corn. A food's name unloads it from the left cheek and
+        then the right, in one move, but leaves any that's behind other food.
 SCORE   Runs of 1, 2, 3, 4, 5... score 1, 3, 6, 10, 15... Most points wins.
         Your haul is the most that your cheeks would unload for now.
 HINT    Shows what a sharp computer hamster would do in your seat, and your
@@ -22,4 +24,5 @@ RIVALS  Start the game with --rivals gentle for computer hamsters who take
 
   corn left, cl      pick or grab a morsel      home   stop for this trip
   left, right, l, r  unload one morsel          pass   leave a spill alone
+  corn, c            unload one food
   auto               unload for the best score  hint, undo, help, quit

@@ -47,6 +47,12 @@ test "a newcomer is pointed to hint, undo and gentle rivals, and the help explai
   })
 }
 
+test "the help shows how to unload a food by its name" with scenarios {
+  with_game(() => {
+    expect run_command(duel, input: "help\n").stdout.contains("corn, c            unload one food")
+  })
+}
+
 test "a person grabs a spill, and is told why a move is refused" with scenarios {
   with_game(() => {
     // Pip spills the corn on the sixth pick.

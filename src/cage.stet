@@ -105,15 +105,65 @@ pub fn Cage.unload(edit self, seat: Seat, side: Side, trip: Size) -> Food {
 // Unloads the left cheek and then the right, each for as long as this food is outermost. Returns
 // the side that each morsel came from.
 pub fn Cage.unload_food(edit self, seat: Seat, food: Food, trip: Size) -> List<Side> {
-  var order = List<Side>()
-  for side in Side.all {
-    while @hamsters[seat].cheeks.on(side).last() == food {
-      _ = @unload(seat, side, trip)
-      order.push(side)
-    }
+  require seat < @hamsters.size, trip < @hamsters[seat].burrow.size
+  claim every side: Side {
+    result.count_of(side) == (old self).cheek(seat, side).size - @cheek(seat, side).size
   }
 
-  order
+  lefts = @unload_while(seat, :left, food, trip)
+  rights = @unload_while(seat, :right, food, trip)
+  List.filled(lefts, Side.left) + List.filled(rights, Side.right)
+}
+
+// Returns how many morsels it unloaded.
+fn Cage.unload_while(edit self, seat: Seat, side: Side, food: Food, trip: Size) -> Size {
+  require seat < @hamsters.size, trip < @hamsters[seat].burrow.size
+  claim has_unloaded(old self, self, seat, side, food, trip, result)
+  claim @cheek(seat, side).last() != food
+  claim @carried() == (old self).carried() - result
+  claim every kind: Food { @count(kind) == (old self).count(kind) }
+
+  var morsels = 0
+  while @hamsters[seat].cheeks.on(side).last() == food {
+    decreases @carried()
+    invariant has_unloaded(old self, self, seat, side, food, trip, morsels)
+    invariant @carried() == (old self).carried() - morsels
+    invariant every kind: Food { @count(kind) == (old self).count(kind) }
+
+    _ = @unload(seat, side, trip)
+    morsels += 1
+  }
+
+  morsels
+}
+
+// True if this many morsels of one food went from a cheek to the trip's pile, and nothing else
+// moved.
+spec fn has_unloaded(
+  before: Cage,
+  after: Cage,
+  seat: Seat,
+  side: Side,
+  food: Food,
+  trip: Size,
+  morsels: Int,
+) -> Bool {
+  morsels >= 0
+    and after.dishes == before.dishes
+    and seat < before.hamsters.size == after.hamsters.size
+    and every other, hamster in after.hamsters {
+      other == seat or hamster == before.hamsters[other]
+    }
+    and trip < before.hamsters[seat].burrow.size == after.hamsters[seat].burrow.size
+    and every other, pile in after.hamsters[seat].burrow {
+      other == trip or pile == before.hamsters[seat].burrow[other]
+    }
+    and after.hamsters[seat].burrow[trip]
+      == before.hamsters[seat].burrow[trip] + List.filled(morsels, food)
+    and every other: Side {
+      before.cheek(seat, other)
+        == after.cheek(seat, other) + List.filled(if other == side { morsels } else { 0 }, food)
+    }
 }
 
 // True if `after` has emptied its cheeks, and `before` had no way to score more on this trip.

@@ -23,6 +23,18 @@ pub spec fn leaves_the_rest(before: Cage, after: Cage, turn: Turn) -> Bool {
     }
 }
 
+// Every cheek holds as much as it did of each food but this one.
+pub spec fn keeps_all_but(before: Cage, after: Cage, named: Food) -> Bool {
+  every seat in 0..before.hamsters.size {
+    every side: Side {
+      every food: Food {
+        food == named
+          or after.cheek(seat, side).count_of(food) == before.cheek(seat, side).count_of(food)
+      }
+    }
+  }
+}
+
 // What a move does to the hamster who makes it.
 spec fn is_outcome(before: Hamster, after: Hamster, task: Task, move: Move, trip: Size) -> Bool {
   match move {

@@ -3,7 +3,7 @@ import random { Rng }
 import ./account { accounts_for, accounts_join }
 import ./cage { Cage, Hamster, Seat, size_of, unloaded_best, unloaded_in_order }
 import ./cheeks { Cheeks, Side }
-import ./fair_play { is_fair, leaves_the_rest }
+import ./fair_play { is_fair, keeps_all_but, leaves_the_rest }
 import ./foods { Food }
 import ./limits { most_morsels_per_trip, most_trips }
 
@@ -257,6 +257,9 @@ pub fn Game.play(edit self, move: Move) -> List<Event> {
       and unloaded_in_order((old @cage).hamsters[seat], @cage.hamsters[seat], old @trip, order)
   }
 
+  // Naming a food never unloads any other.
+  claim if move is :unload_food(named) { keeps_all_but(old @cage, @cage, named) }
+
   Turn { seat, task } = @turn() else fail Refusal.game_over
   var events: List<Event> = match (task, move) {
     (:pick(dish), :tuck(food, side)) => @pick(seat, dish, food, side)
@@ -427,6 +430,20 @@ fn Game.unload(edit self, seat: Seat, side: Side) -> Event {
 }
 
 fn Game.unload_food(edit self, seat: Seat, food: Food) -> Event {
+  proved require @turn() == Turn { seat, task: :unload }
+  claim succeeds == (old @cage).hamsters[seat].cheeks.has_outermost(food)
+  claim keeps_all_but(old @cage, @cage, food)
+  claim if fails { identical(self, old self) }
+  claim every kind: Food { @cage.count(kind) == (old @cage).count(kind) }
+  claim if succeeds {
+    result is :unloaded(_, _) and accounts_for([result], old @cage, @cage)
+  }
+
+  claim if succeeds { @moves_left() < (old self).moves_left() }
+  claim if succeeds {
+    is_fair(old @cage, @cage, Turn { seat, task: :unload }, :unload_food(food), @trip)
+  }
+
   cheeks = @cage.hamsters[seat].cheeks
   if not cheeks.left.has(food) and not cheeks.right.has(food) { fail Refusal.not_carried(food) }
   if cheeks.left.last() != food and cheeks.right.last() != food { fail Refusal.buried(food) }

@@ -40,8 +40,9 @@ A game has one trip for each hamster, and the most points wins. `hint`, `undo`, 
 - Only the outermost morsel in a cheek can be unloaded or spilled. A pick or a grab goes in outermost, and whatever stays in a cheek keeps its order.
 - A move changes no other hamster's cheeks or burrow, no other trip's pile, and no dish but the one in play.
 - No move loses, copies or changes a morsel: dishes, cheeks and burrows together always hold as much of each food as was dealt.
+- Naming a food never unloads any other. It moves all of that food that isn't behind another from both cheeks to the pile, and is one move, so one undo takes it all back until the trip is scored.
 - Cheeks that are neither lopsided nor overfull never spill, and nor does a grab.
-- A move is refused only if it's the wrong kind for the turn, the food isn't on offer, the cheek is empty or the game is over. Then it's always refused, and changes nothing.
+- A move is refused only if it's the wrong kind for the turn, the food isn't on offer, the cheek is empty, the named food is outermost in neither cheek or the game is over. Then it's always refused, and changes nothing.
 
 **Scores**
 - Automatic unloading empties both cheeks, outermost morsels first, in the order that it reports. No other order would have scored more, even if you began by hand.
@@ -74,4 +75,5 @@ A game has one trip for each hamster, and the most points wins. `hint`, `undo`, 
 - How much strain there is, beyond whether there's any, and that the foods are listed in the order of the alphabet. A gentle hamster's choice is compared with a plain reading of its rule.
 - That a whole game with hints and undos prints the same turns as one with only the moves that were kept.
 - That a hint at the burrow is the cheek that `auto` would take, and the hauls, totals and closing counts that are printed.
+- That a name unloads the left cheek before the right, as its letters show.
 - Reading commands and options.

@@ -36,17 +36,19 @@ This is `tmp/main --seed 12`, after `apple left` and `corn left`. The outermost 
 A game has one trip for each hamster, and the most points wins. `hint`, `undo`, `help` and `quit` work at any question.
 
 ## What's proved
+The proofs cover what each move, hint and undo does. It's only tested that the game reads your commands and options rightly, and carries out the ones that you gave.
+
 **Moves**
 - Only the outermost morsel in a cheek can be unloaded or spilled. A pick or a grab goes in outermost, and whatever stays in a cheek keeps its order.
-- A move changes no other hamster's cheeks or burrow, no other trip's pile, and no dish but the one in play.
+- A move changes no other hamster's cheeks or burrow, nothing that was unloaded on another trip, and no dish but the one in play.
 - No move loses, copies or changes a morsel: dishes, cheeks and burrows together always hold as much of each food as was dealt.
-- Naming a food never unloads any other. It moves all of that food that isn't behind another from both cheeks to the pile, and is one move, so one undo takes it all back until the trip is scored.
-- Cheeks that are neither lopsided nor overfull never spill, and nor does a grab.
-- A move is refused only if it's the wrong kind for the turn, the food isn't on offer, the cheek is empty, the named food is outermost in neither cheek or the game is over. Then it's always refused, and changes nothing.
+- Naming a food never unloads any other. It empties both cheeks of that food, but for any that's behind another. That's one move, so one undo takes it all back until the trip is scored.
+- Cheeks that are neither lopsided nor overfull never spill, and a grab never causes a spill.
+- A move is refused just when it's the wrong kind for the turn, the food isn't on offer, the cheek is empty, the named food is outermost in neither cheek or the game is over. A refused move changes nothing.
 
 **Scores**
 - Automatic unloading empties both cheeks, outermost morsels first, in the order that it reports. No other order would have scored more, even if you began by hand.
-- A trip's haul is scored by the rule above, and a hamster's total is the sum of its trips.
+- What's unloaded on a trip is scored by its runs, as told above, and a hamster's total is the sum of its trips.
 - The winners are just those whose total nobody beats, and there's always at least one.
 
 **The end**
@@ -54,26 +56,26 @@ A game has one trip for each hamster, and the most points wins. `hint`, `undo`, 
 - No trip is skipped, and none ends with food in a cheek.
 
 **The computer**
-- Its memory always matches the real cheeks, even after an undo, and is worked out from the moves' events.
+- Its memory always matches the real cheeks, even after an undo.
 - Besides that memory, it gets only the morsels on offer, the trip's next dish and the turns to come. What it gets is the same whatever the die will roll, whatever the later dishes hold, and however a dish is shuffled.
-- It always finds a move, that's the move that is made, and it's never refused.
-- A gentle hamster takes the largest haul among the tucks that leave a strain of 0 or 1, and goes home or passes only if there's none. Ties go to the emptier cheek, then the left, then the first food in the game's list. It looks at no rival's cheeks, never gloats, and unloads automatically.
+- It always finds a move that's allowed, and that move is the one that's made.
+- Of the morsels that it's shown, a gentle hamster takes the one that gives the largest haul at a strain of 0 or 1. It goes home or passes only if there's none. Ties go to the emptier cheek, then the left, then the first food in the game's list. It looks at no rival's cheeks, never gloats, and unloads automatically.
 
 **Hints and undos**
 - A hint changes nothing but the count of hints, and its move is always one that you may make.
-- It's worked out from just what the computer would get in your seat, and your own pile at the burrow. At a pick or a grab, it's the sharp computer's move.
-- An undo puts the game, the die and the computer's memory back exactly as they were before the latest standing move of a person's.
-- It's refused just when the trip's three undos are used, or no person has a standing move on this trip, and then it changes nothing. The move that scores a trip leaves nothing to undo, and three undos for the next.
+- It's worked out from just what the computer would get in your seat, and what you've already unloaded on this trip. At a pick or a grab, it's the sharp computer's move.
+- An undo puts the game, the die and the computer's memory back exactly as they were before the last move that a person made and hasn't taken back.
+- It's refused just when the trip's three undos are used, or no person's move is left to take back on this trip, and then it changes nothing. The move that scores a trip leaves nothing to undo, and three undos for the next.
 
 **Crashes**
 - No option, seed or typed line can make the game overflow a number, index out of range or run out of stack, from the deal to the verdict. That leaves out running out of memory, and output that can't be written.
 
 ## What's only tested
 - The deal, the order of turns, the odds of a spill, how much spills and from which cheek, and who may grab what. Apart from the deal, whole games are compared with a plain referee.
-- That the screen shows a person every event, and every dish that the computer sees. Whole games are followed from their printed lines alone. The proofs stop before anything is put into words, so the printed scores, the winner's name and the reason for a refusal are only tested too.
+- All that's printed, including the scores, the winner's name and the reason for a refusal. Whole games are followed from their printed lines alone, and the screen shows a person every dish that the computer sees.
+- That the computer, and so a hint, is shown every morsel that's on offer.
 - That the sharp computer plays sensibly: that it blocks, takes free points, gloats truthfully and keeps to each hamster's character.
 - How much strain there is, beyond whether there's any, and that the foods are listed in the order of the alphabet. A gentle hamster's choice is compared with a plain reading of its rule.
 - That a whole game with hints and undos prints the same turns as one with only the moves that were kept.
-- That a hint at the burrow is the cheek that `auto` would take, and the hauls, totals and closing counts that are printed.
+- That a hint at the burrow is the cheek that `auto` would take.
 - That a name unloads the left cheek before the right, as its letters show.
-- Reading commands and options.

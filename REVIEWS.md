@@ -37,3 +37,40 @@ These are as the notes or the ticket have them, but could hurt a player.
 - 2,100 trips played by hints alone. Every block was of a food that the rival held, and no hint said `home` when there was a safe pick. The two bugs came from these.
 - The least and greatest seeds, and options that are out of range, repeated or malformed. Empty lines, CRLF, no last newline, NUL, invalid UTF-8, closed input, and the game piped into itself. A line of 100 MB was refused in 21 s. The longest game of computers alone takes 0.4 s. README.md's sample screen is what the game prints.
 - Two slips in a scratch copy, to see where the proofs stop. All claims were still proved when a typed food's name was played as `auto`, and when the computer was shown no morsels at a grab. The program has neither slip.
+
+## 2027-01-09, second review, at 755e04a
+
+I looked where the review above didn't, and found two more small bugs, both in a sharp hamster's blocks. Hints share them. The code hasn't changed, so the two bugs above are still open.
+
+### Bugs
+
+**3. A sharp hamster pays for a block that helps the rival, and can throw away a sure win.**
+
+    printf '%s\n' bl al br nl pl nr pass ar cl ar pass pl nr nr home auto |
+      tmp/main --hamsters 2 --trips 1 --seed 5804 --open-cheeks
+
+- Right answer: Mabel goes home at her last pick of dish 6. She leads 18 to 14, and Pip's one remaining pick can bring him to 17 at most. NOTES.md says that a sharp hamster "weighs a block against its own points", and this block loses on both counts. It spills 3 times in 6, and then Pip may grab a nut with no roll, where picking it would have risked 2 in 6. On average, it takes her from 18 to 17.5, and raises him from 15.3 to 15.5.
+- What it did: Mabel gloats, takes the nut and spills it. Pip grabs it, and wins 17 to 15.
+- A person in her seat is told `Hint: nut left (haul 18 to 20), to block Pip`. One who types `home` there wins.
+- In 4,500 trips, hints gave 537 risky blocks in place of going home. By an estimate that counts just the rival's grab and next pick, 267 of them left that rival better off on average.
+
+**4. A sharp hamster sometimes gloats when the block cost it nothing.**
+
+    tmp/main --hamsters 4 --humans 0 --trips 1 --seed 121
+
+- Right answer: no gloat at Gus's first pick of dish 5. NOTES.md says "A hamster gloats only when blocking made it give up a move that it liked better." The berry on the right takes his haul from 17 to 21, and no other tuck gives more or risks less. A scratch build with every hamster's spite set to 0 makes the same move there.
+- What it did: `Gus remembers what Mabel is saving, and barges in.` A hint in his seat ends with `to block Mabel`.
+- It's rare: 3 of 20,410 gloats. Mabel does it at dish 5 of seed 24, with the same options.
+
+### For the owner to decide
+- **A seed repeats the dice only with the same `--trips`.** Seed 5 with `--humans 0` opens with rolls of 4, 3, 1 for one trip, and 2, 4, 4 for two. `--help` says that a seed will "repeat the dishes and dice of an earlier game", and the opening line gives the seed alone.
+- **A hint may show a haul that can't be reached.** With seven morsels in the left cheek and none in the right, I got `Hint: berry right (haul 9 to 11), to block Pip`. A spill was certain, and would leave 6. The help does say "if nothing spills", and the screen shows the risk.
+- **Mabel is the easiest sharp rival, and Gus the hardest.** In 1,000 games of four computers, Gus won 356, Pip and Tilly 219 each, and Mabel 151. The rest were shared. Gentle hamsters won about equally from every seat.
+
+### What I tried
+- 1,500 games of computers alone against the same games played by people who follow every hint. The moves and gloats were the same. So were the moves of 1,500 gentle games, against my own reading of the gentle rule.
+- 4,500 trips with every hint compared with the scratch build's, and each risky block's worth to both hamsters worked out. The two bugs came from these.
+- Whether gentle rivals are easier. Over 600 games each, a player who follows the hints won 95% against gentle rivals and 33% against sharp ones. One who takes the best average gain won 85% and 18%.
+- 400 trips of reckless play, up to a strain of 18. All 4,183 certain spills happened. About 43,000 rolls of the die fell evenly, and 200 games with no seed got 200 different ones.
+- A real terminal: Ctrl-D on an empty and a half-typed line, Ctrl-C, a resize, stopping and resuming, a hang-up, non-blocking input, pasted lines, arrow keys, tabs and a byte-order mark. A question left for over six minutes still took its answer. Nothing went wrong.
+- The help's unloading example, by hand, and wins shared by three.

@@ -1,7 +1,7 @@
 # Notes
 
 ## Open questions about the spec
-- What should a food's name do when some of that food is behind another? The ticket says that it "unloads that food from my cheeks in one go", but reaching those morsels would break rule 1, and clearing the way would break rule 10. For now they stay in the cheek, as told below. Is that what's wanted, and is the refusal's wording right?
+None.
 
 ## Rules that must always hold
 1. Only the outermost morsel in a cheek can be unloaded or spilled.
@@ -28,7 +28,7 @@
 - Going home is always safe. Everyone unloads once the picking is over, and nothing spills while unloading.
 - At the burrow, a food's name unloads the left cheek for as long as that food is outermost, and then the right. Any of it that's behind another food stays there. A run of that food goes on.
 - A name that would unload nothing is refused: `There's no corn in your cheeks.` if I carry none, and `Your corn is behind other food.` if I do.
-- A name alone may be shortened as in a pick. At a pick or a grab, it gets the same reply as `left` alone.
+- A name alone may be shortened as in a pick, so `a` is apple, and not `auto`. At a pick or a grab, it gets the same reply as `left` alone.
 - A run never goes on from one trip to the next.
 - Hamsters who tie for the most points share the win.
 - The board is drawn only for a person's turn, so `--humans 0` tells the moves without the dishes or the cheeks, even with `--open-cheeks`.

@@ -362,3 +362,13 @@ test "a name that ends a turn can be undone, but not one that scores the trip" w
     name_ends_trip_shown,
   )
 }
+
+const behind_other_food_shown: Str = embed "transcripts/behind_other_food.txt"
+
+test "a name is refused for food that's behind another, and a alone means apple" with scenarios {
+  check_game(
+    "--hamsters 2 --humans 2 --trips 1 --seed 3",
+    "al\nhome\ncl\nar\nhome\napple\na\na\ncorn\na\n",
+    behind_other_food_shown,
+  )
+}

@@ -372,3 +372,13 @@ test "a name is refused for food that's behind another, and a alone means apple"
     behind_other_food_shown,
   )
 }
+
+const no_false_gloat_shown: Str = embed "transcripts/no_false_gloat.txt"
+
+test "a hint names no rival for a morsel that it would take anyway" with scenarios {
+  check_game(
+    "--hamsters 4 --humans 4 --trips 1 --seed 121",
+    "al\nal\ncl\ncl\ncl\npl\nsl\nsl\nar\ncr\nsl\npr\nbl\nbl\nnr\nnl\ncr\nnr\npr\nar\ncr\nsl\nar\nbl\nnr\nnl\nar\nbl\nal\nbl\nbl\nbr\npl\npass\npl\ncr\nbl\nbl\npass\npass\nhint\nquit\n",
+    no_false_gloat_shown,
+  )
+}

@@ -1,3 +1,4 @@
+import random { Rng }
 import ./game { Game, HamsterCount, Task, Turn }
 import ./sight { look }
 
@@ -87,6 +88,36 @@ test "a hamster whose spite is only enough to break ties never gloats" (
     decision = choose(look(game), memory.cheeks, Character { ..cast[turn.seat], spite: 0.000_001 })
     expect decision.thwarted is none
     memory.watch(game.play(decision.move))
+  }
+}
+
+fn draw_foods(edit rng: Rng, count: Size) -> List<Food> {
+  List.filled_by(count, _ => Food.all[rng.below(6)])
+}
+
+// Each morsel on offer blocks a rival, so even one that the hamster doesn't want is in the running.
+test "it never gloats over the move that it would have made anyway" (seed: Int) {
+  var rng = random.new(seed)
+  for _ in 0..50 {
+    remembered = [
+      Cheeks(draw_foods(edit rng, rng.between(2, 6)), draw_foods(edit rng, rng.below(5))),
+      Cheeks(List.filled(rng.between(1, 3), Food.apple), [:apple]),
+      Cheeks(List.filled(rng.between(1, 3), Food.berry), [:berry]),
+    ]
+    sight = Sight {
+      seat: 0,
+      task: if rng.chance(0.5) { :pick(0) } else { :grab(0) },
+      offered: [:apple, :berry],
+      next_dish: draw_foods(edit rng, 7),
+      waiting: [1, 2],
+      picks_left: rng.below(12),
+    }
+
+    character = Character { ..cast[rng.below(4)], spite: if rng.chance(0.3) { 0.75 } else { 5.0 } }
+    decision = choose(sight, remembered, character)
+    if decision.thwarted is not none {
+      expect decision.move != choose(sight, remembered, Character { ..character, spite: 0.0 }).move
+    }
   }
 }
 

@@ -15,6 +15,7 @@ None.
 9. A hint is always a move that I may make, and rests on nothing that I couldn't have seen.
 10. Naming a food never unloads any other food.
 11. One undo takes back all that a name unloaded, until the trip is scored.
+12. A hamster never gloats over the move that it would have made anyway.
 
 ## Other rules that a player would notice
 - There are 2 to 4 hamsters and 1 to 9 trips. People play the first seats, in the order Pip, Mabel, Gus, Tilly.
@@ -36,7 +37,8 @@ None.
 - Every game opens by pointing to `hint`, `undo` and `--rivals gentle`, and the help explains all three.
 - The computer's hamsters are all sharp, or with `--rivals gentle` all gentle. Any value but those two is a bad option.
 - A sharp hamster weighs a block against its own points at every pick and grab. It may take a morsel that it doesn't want, rather than pass or go home, but goes home if a block would risk too much of its haul. It never turns down a morsel that can cost it nothing.
-- Among sharp hamsters, Mabel blocks most readily, Gus takes the most risks and Tilly the fewest. A hamster gloats only when blocking made it give up a move that it liked better.
+- Among sharp hamsters, Mabel blocks most readily, Gus takes the most risks and Tilly the fewest.
+- A hamster gloats only if it would have made another move that it liked better, had it not cared about blocking.
 - A gentle hamster considers only the tucks that leave it a strain of 0 or 1, and takes the one with the largest haul. Ties go to the emptier cheek, then the left, then the first food in the alphabet. With no such tuck, it goes home or passes. It never blocks on purpose or gloats, and still unloads for the best score.
 - A hint is the move that a sharp hamster would make in my seat, with that seat's character, even against gentle rivals. For a tuck, it shows my haul before and after, supposing that nothing spills, and names the rival that the hamster would gloat over. At the burrow, it's the next cheek that `auto` would take. Hints are unlimited.
 - An undo takes back the latest standing move that any person made on this trip, and all that followed it. A pass counts as a move, and so does a whole `auto`, or all that a food's name unloads. The computer forgets it all, and the die goes back. That turn is then shown again.

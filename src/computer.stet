@@ -2,7 +2,7 @@
 import ./cage { Seat }
 import ./cast { Character, cast }
 import ./cheeks { Cheeks, Side, comfortable_size }
-import ./foods { Food }
+import ./foods { Food, without }
 import ./game { Move, Task, die_faces, spilling_rolls }
 import ./gentle
 import ./limits { most_morsels }
@@ -22,10 +22,12 @@ pub type Skill = sharp | gentle
 // `thwarted` is the rival for whose sake the hamster passed over the move that it liked best.
 pub data Decision { move: Move, thwarted: Seat? = none }
 
-// The prospect is in points for the hamster itself, and the harm in points that the victim loses.
-// `is_wanted` is false if the hamster would rather go without, and only the harm makes it
-// worthwhile.
-data Choice { food: Food, side: Side, prospect: F64, is_wanted: Bool, victim: Seat, harm: F64 }
+// What a tuck is worth to the hamster itself, in points. The margin is how much better it is than
+// going without, and the prospect counts the picks to come as well.
+data Choice { food: Food, side: Side, margin: F64, prospect: F64 }
+
+// The harm is the points that the victim loses by this choice.
+data Plan { choice: Choice, victim: Seat, harm: F64 }
 
 // A gentle hamster never gloats, and its move depends on no cheeks but its own.
 spec fn is_gentle(decision: Decision, sight: Sight, mine: Cheeks) -> Bool {
@@ -68,54 +70,59 @@ fn choose_gently(sight: Sight, mine: Cheeks) -> Decision {
 }
 
 fn choose(sight: Sight, remembered: [Cheeks], character: Character) -> Decision {
-  choices = worthwhile_choices(sight, remembered, character)
-  best = choices.max_by(choice => choice.prospect + character.spite * choice.harm)
-    else return go_without(sight.task)
+  choices = own_choices(sight, remembered[sight.seat], character.caution)
 
-  is_spiteful = choices.any(choice => is_more(choice.prospect, best.prospect))
-    or not choices.any(choice => choice.is_wanted)
-  Decision {
-    move: :tuck(best.food, best.side),
-    thwarted: if is_spiteful { best.victim } else { none },
+  // This is what it would take if it didn't care about blocking, or none if it would go without.
+  favorite = choices.filter(choice => choice.is_wanted()).max_by(choice => choice.prospect)
+
+  var plans = List<Plan>()
+  for choice in choices {
+    (victim, harm) = worst_harm(sight, without(sight.offered, choice.food), remembered)
+    if is_more(choice.margin + character.spite * harm, 0.0) {
+      plans.push(Plan { choice, victim, harm })
+    }
   }
+
+  best = plans.max_by(plan => plan.choice.prospect + character.spite * plan.harm)
+    else return go_without(sight.task)
+  Decision {
+    move: :tuck(best.choice.food, best.choice.side),
+    thwarted: if best.choice.is_sacrifice(favorite) { best.victim } else { none },
+  }
+}
+
+fn Choice.is_wanted(self) -> Bool { is_more(@margin, 0.0) }
+
+// True if the hamster likes this less than the move that it would make for its own sake.
+fn Choice.is_sacrifice(self, favorite: Choice?) -> Bool {
+  if favorite is some(liked) { is_more(liked.prospect, @prospect) } else { is_more(0.0, @margin) }
 }
 
 // Estimates that are really equal can differ in their last digits, from the order of their sums.
 fn is_more(points: F64, than: F64) -> Bool { points > than + 0.000_000_001 }
 
-// Lists the ways to take a morsel that are better than taking none, counting what a rival loses.
-fn worthwhile_choices(sight: Sight, remembered: [Cheeks], character: Character) -> List<Choice> {
-  claim every choice in result {
-    sight.offered.has(choice.food) and choice.victim < remembered.size
-  }
+// Weighs each way to take a morsel, with no thought for the rivals.
+fn own_choices(sight: Sight, mine: Cheeks, caution: F64) -> List<Choice> {
+  claim every choice in result { sight.offered.has(choice.food) }
 
-  mine = remembered[sight.seat]
   room = max(2 * comfortable_size - mine.size(), 0)
   is_short_of_room = sight.picks_left > room
   threshold = if sight.task is :grab(_) and is_short_of_room { worth_of_room } else { 0.0 }
 
   var choices = List<Choice>()
   for food in Food.all {
-    at = sight.offered.find(food) else continue
-    rest = sight.offered[..at] + sight.offered[at + 1..]
-    (victim, harm) = worst_harm(sight, rest, remembered)
+    if not sight.offered.has(food) { continue }
+    rest = without(sight.offered, food)
     for side in Side.all {
       fuller = mine.with_morsel(side, food)
       gain = if sight.task is :grab(_) {
         sure_gain(mine, fuller)
       } else {
-        expected_gain(mine, fuller, character.caution)
+        expected_gain(mine, fuller, caution)
       }
 
-      if not is_more(gain + character.spite * harm, threshold) { continue }
-      choices.push(Choice {
-        food,
-        side,
-        prospect: gain + promise(fuller, sight, rest),
-        is_wanted: not is_more(threshold, gain),
-        victim,
-        harm,
-      })
+      prospect = gain + promise(fuller, sight, rest)
+      choices.push(Choice { food, side, margin: gain - threshold, prospect })
     }
   }
 

@@ -16,6 +16,12 @@ pub proof fn sorting_hides_order(these: [Food], those: [Food]) {
   claim sorted(these) == sorted(those)
 }
 
+// Returns what's left of these morsels once one of this food, if there's any, has been taken.
+pub fn without(morsels: [Food], food: Food) -> List<Food> {
+  at = morsels.find(food) else return morsels
+  morsels[..at] + morsels[at + 1..]
+}
+
 // Matching morsels in a row. Before the first morsel, there's no food and the length is 0.
 pub data Run { food: Food? = none, length: Int = 0 }
 

@@ -382,3 +382,23 @@ test "a hint names no rival for a morsel that it would take anyway" with scenari
     no_false_gloat_shown,
   )
 }
+
+const free_grab_shown: Str = embed "transcripts/free_grab.txt"
+
+test "with no safe pick left, a hint takes a free morsel" with scenarios {
+  check_game(
+    "--hamsters 2 --humans 2 --trips 1 --seed 52",
+    "nl\nal\nnl\ncl\nar\nsr\nbl\npl\nsr\nsl\nsr\ncr\ncr\npl\nal\nal\nal\nsr\ncr\npl\nhint\npl\nhome\nnr\nhome\nauto\nauto\n",
+    free_grab_shown,
+  )
+}
+
+const saved_room_shown: Str = embed "transcripts/saved_room.txt"
+
+test "with a safe pick left, a hint passes to save room" with scenarios {
+  check_game(
+    "--hamsters 2 --humans 2 --trips 1 --seed 291",
+    "nl\npl\npl\nbl\npr\npl\nbl\nnr\ncl\nhint\nquit\n",
+    saved_room_shown,
+  )
+}

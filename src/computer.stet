@@ -1,7 +1,7 @@
 // How a computer hamster chooses its move.
 import ./cage { Seat }
 import ./cast { Character, cast }
-import ./cheeks { Cheeks, Side, comfortable_size }
+import ./cheeks { Cheeks, Side, comfortable_size, is_comfortable }
 import ./foods { Food, without }
 import ./game { Move, Task, die_faces, spilling_rolls }
 import ./gentle
@@ -41,6 +41,20 @@ spec fn is_gentle(decision: Decision, sight: Sight, mine: Cheeks) -> Bool {
     }
 }
 
+spec fn has_room(cheeks: Cheeks) -> Bool {
+  is_comfortable(cheeks.left.size + 1, cheeks.right.size)
+    or is_comfortable(cheeks.left.size, cheeks.right.size + 1)
+}
+
+// A hamster passes only to save room for a safe pick, and doesn't go home while it could make one.
+spec fn wastes_no_room(move: Move, sight: Sight, mine: Cheeks) -> Bool {
+  sight.offered.is_empty() or match move {
+    :pass => sight.picks_left > 0 and has_room(mine)
+    :go_home => not has_room(mine)
+    else => true
+  }
+}
+
 // It isn't given the game, and can't reach outside, so it knows only what it sees and remembers.
 pub fn decide(sight: Sight, memory: Memory, skill: Skill = :sharp) -> Decision uses nothing {
   require sight.seat < memory.cheeks.size <= cast.size
@@ -48,6 +62,10 @@ pub fn decide(sight: Sight, memory: Memory, skill: Skill = :sharp) -> Decision u
   claim sight.invites(result.move)
   claim if result.thwarted is some(rival) { rival < memory.cheeks.size }
   claim if skill == :gentle { is_gentle(result, sight, memory.cheeks[sight.seat]) }
+  claim if skill == :sharp {
+    wastes_no_room(result.move, sight, memory.cheeks[sight.seat])
+  }
+
   claim never panics except ["deep recursion"]
   claim terminates
 

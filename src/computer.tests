@@ -162,15 +162,31 @@ test "it never turns down a morsel that can cost it nothing" (
 ) {
   mine = Cheeks(left, right)
   task = each(Task.pick(0), Task.grab(0))
+  has_safe_pick = Side.all.any(side => mine.with_morsel(side, :nut).strain() == 0)
   is_free = if task is :grab(_) {
-    picks_left == 0 or mine.size() + 1 + picks_left <= 8  // No later pick goes short of room.
+    // No later pick that would have been safe goes short of room.
+    picks_left == 0 or not has_safe_pick or mine.size() + 1 + picks_left <= 8
   } else {
-    Side.all.any(side => mine.with_morsel(side, :nut).strain() == 0)
+    has_safe_pick
   }
 
   sight = Sight { seat: 0, task, offered, picks_left }
   if is_free {
     expect choose(sight, [mine], cast[each(0..4)]).move is :tuck(_, _)
+  }
+}
+
+test "a sharp hamster that passes never goes home as its next move" (
+  hamsters: HamsterCount,
+  seed: Int,
+) {
+  var game = Game(hamsters, 2, seed), memory = Memory(hamsters)
+  var has_passed = List.filled(hamsters, false)
+  while game.turn() is some(turn) {
+    move = decide(look(game), memory).move
+    expect not (has_passed[turn.seat] and move == :go_home)
+    has_passed[turn.seat] = move == :pass
+    memory.watch(game.play(move))
   }
 }
 

@@ -16,6 +16,7 @@ None.
 10. Naming a food never unloads any other food.
 11. One undo takes back all that a name unloaded, until the trip is scored.
 12. A hamster never gloats over the move that it would have made anyway.
+13. A sharp hamster that passes never goes home as its next move.
 
 ## Other rules that a player would notice
 - There are 2 to 4 hamsters and 1 to 9 trips. People play the first seats, in the order Pip, Mabel, Gus, Tilly.
@@ -37,6 +38,7 @@ None.
 - Every game opens by pointing to `hint`, `undo` and `--rivals gentle`, and the help explains all three.
 - The computer's hamsters are all sharp, or with `--rivals gentle` all gentle. Any value but those two is a bad option.
 - A sharp hamster weighs a block against its own points at every pick and grab. It may take a morsel that it doesn't want, rather than pass or go home, but goes home if a block would risk too much of its haul. It never turns down a morsel that can cost it nothing.
+- A sharp hamster may pass only while it has a safe pick left to save room for. With none, it always grabs, and grabbing rather than passing is no cause to gloat.
 - Among sharp hamsters, Mabel blocks most readily, Gus takes the most risks and Tilly the fewest.
 - A hamster gloats only if it would have made another move that it liked better, had it not cared about blocking.
 - A gentle hamster considers only the tucks that leave it a strain of 0 or 1, and takes the one with the largest haul. Ties go to the emptier cheek, then the left, then the first food in the alphabet. With no such tuck, it goes home or passes. It never blocks on purpose or gloats, and still unloads for the best score.

@@ -91,6 +91,11 @@ pub fn Cheeks.strain(self) -> Int {
   overfull + lopsided
 }
 
+// True if a pick into one cheek or the other would risk no spill. Any food strains them alike.
+pub fn Cheeks.has_safe_side(self) -> Bool {
+  Side.all.any(side => @with_morsel(side, :nut).strain() == 0)
+}
+
 pub spec fn Cheeks.are_comfortable(self) -> Bool { is_comfortable(@left.size, @right.size) }
 
 pub spec fn is_comfortable(left_size: Int, right_size: Int) -> Bool {

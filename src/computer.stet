@@ -123,10 +123,7 @@ fn is_more(points: F64, than: F64) -> Bool { points > than + 0.000_000_001 }
 fn own_choices(sight: Sight, mine: Cheeks, caution: F64) -> List<Choice> {
   claim every choice in result { sight.offered.has(choice.food) }
 
-  room = max(2 * comfortable_size - mine.size(), 0)
-  is_short_of_room = sight.picks_left > room
-  threshold = if sight.task is :grab(_) and is_short_of_room { worth_of_room } else { 0.0 }
-
+  threshold = if is_saving_room(sight, mine) { worth_of_room } else { 0.0 }
   var choices = List<Choice>()
   for food in Food.all {
     if not sight.offered.has(food) { continue }
@@ -145,6 +142,14 @@ fn own_choices(sight: Sight, mine: Cheeks, caution: F64) -> List<Choice> {
   }
 
   choices
+}
+
+// True if a grab would take up room that a safe pick could have used.
+fn is_saving_room(sight: Sight, mine: Cheeks) -> Bool {
+  sight.task is :grab(_)
+    and mine.size() + sight.picks_left > 2 * comfortable_size
+    and sight.picks_left > 0
+    and mine.has_safe_side()
 }
 
 // The points that a grab adds, since it rolls no die.

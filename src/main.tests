@@ -402,3 +402,23 @@ test "with a safe pick left, a hint passes to save room" with scenarios {
     saved_room_shown,
   )
 }
+
+const helpful_block_shown: Str = embed "transcripts/helpful_block.txt"
+
+test "a hint goes home rather than risk a block that would help the rival" with scenarios {
+  check_game(
+    "--hamsters 2 --humans 2 --trips 1 --seed 5804",
+    "bl\nbl\nal\npl\nbr\nbr\nal\nnl\npl\nsl\nnr\npr\ncl\npass\nar\nsl\ncl\nar\npass\npr\npass\npl\npr\nnl\nar\nnr\nhint\nhome\nnr\nauto\nauto\n",
+    helpful_block_shown,
+  )
+}
+
+const worthwhile_block_shown: Str = embed "transcripts/worthwhile_block.txt"
+
+test "a hint keeps a block that's worth its risk" with scenarios {
+  check_game(
+    "--hamsters 2 --humans 2 --trips 1 --seed 252",
+    "cl\ncl\nbl\nal\ncr\nbl\nnl\npr\nbl\ncr\nar\nnl\nbl\nbr\nal\nar\nsr\nar\nnr\nnl\nhint\nquit\n",
+    worthwhile_block_shown,
+  )
+}

@@ -1,5 +1,6 @@
 import random { Rng }
 import ./game { Game, HamsterCount, Task, Turn }
+import ./rival { haul_after }
 import ./sight { look }
 
 const mabel = cast[1]
@@ -119,6 +120,48 @@ test "it never gloats over the move that it would have made anyway" (seed: Int) 
       expect decision.move != choose(sight, remembered, Character { ..character, spite: 0.0 }).move
     }
   }
+}
+
+// Calls `check` at each pick and grab of a trip. Half the moves are tucks at random, so there are
+// many spills.
+fn for_each_turn(hamsters: HamsterCount, seed: Int, check: fn(Game, Sight, [Cheeks])) {
+  var game = Game(hamsters, 1, seed), memory = Memory(hamsters), rng = random.stream(seed, 1)
+  while game.turn() is some(turn) and turn.task is not :unload {
+    sight = look(game)
+    check(game, sight, memory.cheeks)
+    move: Move = if rng.chance(0.5) {
+      :tuck(sight.offered[rng.below(sight.offered.size)], Side.all[rng.below(2)])
+    } else {
+      decide(sight, memory).move
+    }
+
+    memory.watch(game.play(move))
+  }
+}
+
+test "it gives up points only for a block that leaves the rival worse off" (
+  hamsters: HamsterCount,
+  seed: Int,
+  is_fierce: Bool,
+) {
+  for_each_turn(hamsters, seed, (game, sight, remembered) => {
+    own = cast[sight.seat]
+    character = Character { ..own, spite: if is_fierce { 5.0 } else { own.spite } }
+    Decision { move, thwarted } = choose(sight, remembered, character)
+    rival = thwarted else return
+    selfish = choose(sight, remembered, Character { ..own, spite: 0.0 }).move
+    left = haul_after(game, move, rival)
+    denied = haul_after(game, go_without(sight.task).move, rival) - left
+    expect is_more(denied, 0.0)
+    expect is_more(haul_after(game, selfish, rival), left)
+
+    // It pays no more for a risky block than its spite makes of what that denies.
+    if selfish == :go_home and move is :tuck(food, side) {
+      mine = remembered[sight.seat]
+      cost = -expected_gain(mine, mine.with_morsel(side, food), character.caution)
+      expect cost < character.spite * denied
+    }
+  })
 }
 
 test "it doesn't block a rival who has no pick left at this dish" {

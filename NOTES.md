@@ -1,7 +1,7 @@
 # Notes
 
 ## Open questions about the spec
-None.
+- Does rule 14 cover safe picks too? The ticket's fault names only risky ones, and other moves were to be weighed as before, but the rule says "never". So a safe block is weighed as before, unless it would cost points and deny nothing, as when a rival's two picks could make as much of a pair of corn as of the apple that's taken. Then it isn't made. Is that what's wanted?
 
 ## Rules that must always hold
 1. Only the outermost morsel in a cheek can be unloaded or spilled.
@@ -17,6 +17,7 @@ None.
 11. One undo takes back all that a name unloaded, until the trip is scored.
 12. A hamster never gloats over the move that it would have made anyway.
 13. A sharp hamster that passes never goes home as its next move.
+14. A sharp hamster never gives up points for a block that leaves that rival no worse off on average, counting only the rival's grab and their remaining picks at this dish.
 
 ## Other rules that a player would notice
 - There are 2 to 4 hamsters and 1 to 9 trips. People play the first seats, in the order Pip, Mabel, Gus, Tilly.
@@ -38,6 +39,7 @@ None.
 - Every game opens by pointing to `hint`, `undo` and `--rivals gentle`, and the help explains all three.
 - The computer's hamsters are all sharp, or with `--rivals gentle` all gentle. Any value but those two is a bad option.
 - A sharp hamster weighs a block against its own points at every pick and grab. It may take a morsel that it doesn't want, rather than pass or go home, but goes home if a block would risk too much of its haul. It never turns down a morsel that can cost it nothing.
+- A risky pick counts as a block for no more than it denies that rival on average, allowing for their grab if it spills. Any block that costs points has to leave the rival worse off than going without would, and than the move that the hamster gave up would.
 - A sharp hamster may pass only while it has a safe pick left to save room for. With none, it always grabs, and grabbing rather than passing is no cause to gloat.
 - Among sharp hamsters, Mabel blocks most readily, Gus takes the most risks and Tilly the fewest.
 - A hamster gloats only if it would have made another move that it liked better, had it not cared about blocking.

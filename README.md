@@ -35,6 +35,8 @@ This is `tmp/main --seed 12`, after `apple left` and `corn left`. The outermost 
 
 A game has one trip for each hamster, and the most points wins. `hint`, `undo`, `help` and `quit` work at any question.
 
+A sharp hamster gives up points for a block only if that leaves the rival worse off on average, allowing for their grab if the pick spills. It looks no further than that grab and the rival's remaining picks at this dish, so later dishes and other hamsters' moves may still undo a block. Hints have the same limit.
+
 ## What's proved
 The proofs cover what each move, hint and undo does. It's only tested that the game reads your commands and options rightly, and carries out the ones that you gave.
 

@@ -81,6 +81,18 @@ pub fn Cheeks.fuller_side(self) -> Side {
   if @left.size >= @right.size { :left } else { :right }
 }
 
+// Returns what a spill would leave of these cheeks, and the morsels that it would drop.
+pub fn Cheeks.after_spill(self) -> (Cheeks, List<Food>) {
+  var kept = copy self, dropped = List<Food>()
+  while kept.strain() > 0 {
+    decreases kept.size()
+
+    dropped.push(kept.pop(kept.fuller_side()))
+  }
+
+  (kept, dropped)
+}
+
 // Counts each morsel by which the cheeks are overfull, and each by which they're lopsided.
 pub fn Cheeks.strain(self) -> Int {
   claim result >= 0

@@ -1,4 +1,5 @@
 // How a computer hamster chooses its move.
+import arrays
 import ./cage { Seat }
 import ./cast { Character, cast }
 import ./cheeks { Cheeks, Side, comfortable_size, is_comfortable }
@@ -7,6 +8,7 @@ import ./game { Move, Task, die_faces, spilling_rolls }
 import ./gentle
 import ./limits { most_morsels }
 import ./memory { Memory }
+import ./outlook
 import ./sight { Sight }
 import ./unloading { best_score }
 
@@ -24,7 +26,7 @@ pub data Decision { move: Move, thwarted: Seat? = none }
 
 // What a tuck is worth to the hamster itself, in points. The margin is how much better it is than
 // going without, and the prospect counts the picks to come as well.
-data Choice { food: Food, side: Side, margin: F64, prospect: F64 }
+data Choice { food: Food, side: Side, is_risky: Bool, margin: F64, prospect: F64 }
 
 // The harm is the points that the victim loses by this choice.
 data Plan { choice: Choice, victim: Seat, harm: F64 }
@@ -93,27 +95,48 @@ fn choose(sight: Sight, remembered: [Cheeks], character: Character) -> Decision 
   // This is what it would take if it didn't care about blocking, or none if it would go without.
   favorite = choices.filter(choice => choice.is_wanted()).max_by(choice => choice.prospect)
 
-  var plans = List<Plan>()
-  for choice in choices {
-    (victim, harm) = worst_harm(sight, without(sight.offered, choice.food), remembered)
-    if is_more(choice.margin + character.spite * harm, 0.0) {
-      plans.push(Plan { choice, victim, harm })
+  var plans = choices.map(choice => Plan { choice, victim: sight.seat, harm: 0.0 })
+  for rival, cheeks in remembered {
+    if rival == sight.seat { continue }
+    losses = rough_losses(sight, rival, cheeks)
+    for edit plan in plans {
+      block = Plan { choice: plan.choice, victim: rival, harm: losses[Int(plan.choice.food)] }
+
+      // Looking ahead is slow, and can only lower the harm, so it's kept for blocks that could win.
+      if not is_more(block.harm, plan.harm) or not block.could_win(favorite, character.spite) {
+        continue
+      }
+
+      harm = real_harm(block, favorite, sight, remembered)
+      if is_more(harm, plan.harm) { plan = Plan { ..block, harm } }
     }
   }
 
-  best = plans.max_by(plan => plan.choice.prospect + character.spite * plan.harm)
+  best = plans
+      .filter(plan => plan.could_win(favorite, character.spite))
+      .max_by(plan => plan.worth(character.spite))
     else return go_without(sight.task)
   Decision {
-    move: :tuck(best.choice.food, best.choice.side),
+    move: best.choice.move(),
     thwarted: if best.choice.is_sacrifice(favorite) { best.victim } else { none },
   }
 }
+
+fn Choice.move(self) -> Move { :tuck(@food, @side) }
 
 fn Choice.is_wanted(self) -> Bool { is_more(@margin, 0.0) }
 
 // True if the hamster likes this less than the move that it would make for its own sake.
 fn Choice.is_sacrifice(self, favorite: Choice?) -> Bool {
   if favorite is some(liked) { is_more(liked.prospect, @prospect) } else { is_more(0.0, @margin) }
+}
+
+fn Plan.worth(self, spite: F64) -> F64 { @choice.prospect + spite * @harm }
+
+// True if this is better than going without, and no worse than the favorite is with no harm at all.
+fn Plan.could_win(self, favorite: Choice?, spite: F64) -> Bool {
+  is_more(@choice.margin + spite * @harm, 0.0)
+    and not (favorite is some(liked) and is_more(liked.prospect, @worth(spite)))
 }
 
 // Estimates that are really equal can differ in their last digits, from the order of their sums.
@@ -137,7 +160,8 @@ fn own_choices(sight: Sight, mine: Cheeks, caution: F64) -> List<Choice> {
       }
 
       prospect = gain + promise(fuller, sight, rest)
-      choices.push(Choice { food, side, margin: gain - threshold, prospect })
+      is_risky = sight.task is :pick(_) and fuller.strain() > 0
+      choices.push(Choice { food, side, is_risky, margin: gain - threshold, prospect })
     }
   }
 
@@ -161,13 +185,7 @@ fn expected_gain(before: Cheeks, after: Cheeks, caution: F64) -> F64 {
   gain = F64(best_score(after) - had)
   if after.strain() == 0 { return gain }
 
-  var eased = copy after
-  while eased.strain() > 0 {
-    decreases eased.size()
-
-    _ = eased.pop(eased.fuller_side())
-  }
-
+  (eased, _) = after.after_spill()
   risk = F64(spilling_rolls(after)) / F64(die_faces)
   (1.0 - risk) * gain - risk * caution * F64(had - best_score(eased))
 }
@@ -203,21 +221,35 @@ fn promise(cheeks: Cheeks, sight: Sight, rest: [Food]) -> F64 {
   total
 }
 
-// Finds the rival who loses most if only `rest` is left for them, and how much that is.
-fn worst_harm(sight: Sight, rest: [Food], remembered: [Cheeks]) -> (Seat, F64) {
-  var victim = sight.seat, worst = 0.0
-  for rival, cheeks in remembered {
-    turns = sight.waiting.count(seat => seat == rival)
-    if rival == sight.seat or turns == 0 { continue }
-    harm = best_haul(cheeks, sight.offered, sight.task, turns)
-      - best_haul(cheeks, rest, sight.task, turns)
-    if is_more(harm, worst) { (victim, worst) = (rival, harm) }
-  }
+// Estimates, for each food, the points that this rival loses if a morsel of it is gone for good.
+fn rough_losses(sight: Sight, rival: Seat, cheeks: Cheeks) -> [F64; 6] {
+  turns = sight.waiting.count(seat => seat == rival)
+  if turns == 0 { return [0.0; 6] }
 
-  (victim, worst)
+  appetites = arrays.map(Food.all, food => appetite(cheeks, food, is_grab: sight.task is :grab(_)))
+  arrays.map(Food.all, food => {
+    best_haul(appetites, sight.offered, turns)
+      - best_haul(appetites, without(sight.offered, food), turns)
+  })
 }
 
-fn best_haul(cheeks: Cheeks, morsels: [Food], task: Task, turns: Size) -> F64 {
-  appetites = morsels.map(food => appetite(cheeks, food, is_grab: task is :grab(_)))
-  appetites.sorted_by(points => points).last_items(turns).sum()
+fn best_haul(appetites: [F64; 6], morsels: [Food], turns: Size) -> F64 {
+  morsels.map(food => appetites[Int(food)]).sorted_by(points => points).last_items(turns).sum()
+}
+
+// Checks a block's rough harm against what the victim could really do next. A risky pick counts for
+// no more than it denies them. A sacrifice counts for nothing unless it leaves them worse off than
+// both going without and the favorite would.
+fn real_harm(block: Plan, favorite: Choice?, sight: Sight, remembered: [Cheeks]) -> F64 {
+  Plan { choice, victim, harm } = block
+  is_sacrifice = choice.is_sacrifice(favorite)
+  if not choice.is_risky and not is_sacrifice { return harm }
+
+  left = outlook.after_move(sight, remembered, choice.move(), victim)
+  denied = outlook.after_move(sight, remembered, go_without(sight.task).move, victim) - left
+  is_in_vain = not is_more(denied, 0.0)
+    or (is_sacrifice
+      and favorite is some(liked)
+      and not is_more(outlook.after_move(sight, remembered, liked.move(), victim), left))
+  if is_in_vain { 0.0 } else if choice.is_risky { min(harm, denied) } else { harm }
 }

@@ -38,13 +38,17 @@ test "it knows that a rival's grab is safe, however strained their cheeks are" {
 }
 
 test "it risks a spill to spoil a rival's long run, where it would otherwise go home" {
-  mine = Cheeks([:apple, :pea, :pea, :pea, :pea], [:nut, :seed, :nut, :nut, :nut])
+  mine = Cheeks([:apple, :pea, :pea, :pea, :pea], [:nut, :seed, :nut, :nut])
   remembered = [mine, Cheeks(List.filled(4, Food.corn), List.filled(3, Food.corn))]
   sight = Sight { seat: 0, task: :pick(0), offered: [:berry, :corn] }
   expect choose(sight, remembered, mabel).move == :go_home
 
   decision = choose(Sight { ..sight, waiting: [1] }, remembered, mabel)
   expect decision.move is :tuck(:corn, _) and decision.thwarted == 1
+
+  // With one more morsel, she'd hand the corn over half the time, and have more to lose.
+  fuller = [mine.with_morsel(:right, :nut), remembered[1]]
+  expect choose(Sight { ..sight, waiting: [1] }, fuller, mabel).move == :go_home
 }
 
 test "with enough spite, it always takes the one morsel that a rival could safely add to a run" (
@@ -58,6 +62,9 @@ test "with enough spite, it always takes the one morsel that a rival could safel
   rival = Cheeks(List.filled(saved.size, Food.corn), [:corn])
   task = each(Task.pick(0), Task.grab(0))
   if task is :pick(_) and rival.with_morsel(:right, :corn).strain() > 0 { return }
+
+  // A risky pick may hand the corn over, so those are tested in whole games, below.
+  if task is :pick(_) and not Cheeks(left, right).has_safe_side() { return }
 
   offered = others.filter(food => food != :corn) + [Food.corn]
   sight = Sight { seat: 0, task, offered, waiting: [1], picks_left }
@@ -122,6 +129,20 @@ test "it never gloats over the move that it would have made anyway" (seed: Int) 
   }
 }
 
+test "it doesn't pay to take a morsel that a rival's two picks can do as well without" {
+  // The apple and a corn would add three points, and so would both corns.
+  remembered = [Cheeks([:pea]), Cheeks([:apple])]
+  sight = Sight {
+    seat: 0,
+    task: :pick(0),
+    offered: [:apple, :corn, :corn, :pea, :pea],
+    waiting: [1, 0, 1],
+  }
+
+  decision = choose(sight, remembered, Character { ..mabel, spite: 1000.0 })
+  expect decision.move is :tuck(:pea, _) and decision.thwarted is none
+}
+
 // Calls `check` at each pick and grab of a trip. Half the moves are tucks at random, so there are
 // many spills.
 fn for_each_turn(hamsters: HamsterCount, seed: Int, check: fn(Game, Sight, [Cheeks])) {
@@ -160,6 +181,28 @@ test "it gives up points only for a block that leaves the rival worse off" (
       mine = remembered[sight.seat]
       cost = -expected_gain(mine, mine.with_morsel(side, food), character.caution)
       expect cost < character.spite * denied
+    }
+  })
+}
+
+test "with enough spite, it never goes without when it could deny a rival's last turn at the dish" (
+  hamsters: HamsterCount,
+  seed: Int,
+) {
+  for_each_turn(hamsters, seed, (game, sight, remembered) => {
+    if sight.task is :grab(_) { return }
+    move = choose(sight, remembered, Character { ..mabel, spite: 100_000.0 }).move
+    if move is :tuck(_, _) { return }
+
+    for rival in 0..hamsters {
+      turns = game.later_turns().filter(turn => turn.seat == rival and turn.task == sight.task)
+      if rival == sight.seat or turns.size != 1 { continue }
+      undisturbed = haul_after(game, move, rival)
+      for food in sight.offered {
+        for side in Side.all {
+          expect not is_more(undisturbed, haul_after(game, :tuck(food, side), rival))
+        }
+      }
     }
   })
 }

@@ -1,0 +1,72 @@
+// What a rival can still make of the dish in play: their haul on average, if they play for the most
+// and nobody else takes anything. It looks no further than one grab and their picks at this dish.
+import ./cage { Seat }
+import ./cheeks { Cheeks, Side }
+import ./foods { Food, without }
+import ./game { Move, die_faces, picks_per_dish, spilling_rolls }
+import ./sight { Sight }
+import ./unloading { best_score }
+
+// Returns the rival's outlook once the hamster whose turn it is has made this move.
+pub fn after_move(sight: Sight, remembered: [Cheeks], move: Move, rival: Seat) -> F64 {
+  theirs = remembered[rival]
+  turns = sight.waiting.count(seat => seat == rival)
+  rest = if move is :tuck(food, _) { without(sight.offered, food) } else { sight.offered }
+  if sight.task is :grab(_) { return with_grab(theirs, rest, rest, 0) }
+
+  :tuck(food, side) = move else return with_picks(theirs, rest, turns)
+  after_roll(remembered[sight.seat].with_morsel(side, food), (_, spilled) => {
+    with_grab(theirs, rest + spilled, spilled, turns)
+  })
+}
+
+// The dish includes what's spilled.
+fn with_grab(cheeks: Cheeks, dish: [Food], spilled: [Food], picks: Size) -> F64 {
+  best_tuck(cheeks, spilled, with_picks(cheeks, dish, picks), (fuller, food) => {
+    with_picks(fuller, without(dish, food), picks)
+  })
+}
+
+fn with_picks(cheeks: Cheeks, dish: [Food], picks: Size) -> F64 {
+  prove picks_per_dish == 2  // So there's a case for each number of picks.
+  match picks {
+    0 => haul(cheeks)
+    1 => with_last_pick(cheeks, dish)
+    else => best_tuck(cheeks, dish, haul(cheeks), (fuller, food) => {
+      after_roll(fuller, (kept, spilled) => with_last_pick(kept, without(dish, food) + spilled))
+    })
+  }
+}
+
+fn with_last_pick(cheeks: Cheeks, dish: [Food]) -> F64 {
+  best_tuck(cheeks, dish, haul(cheeks), (fuller, _) => after_roll(fuller, (kept, _) => haul(kept)))
+}
+
+// Returns the worth of the best way to take one of these morsels, or of going without.
+fn best_tuck(
+  cheeks: Cheeks,
+  morsels: [Food],
+  going_without: F64,
+  worth: fn(Cheeks, Food) -> F64,
+) -> F64 {
+  var best = going_without
+  for food in Food.all {
+    if not morsels.has(food) { continue }
+    for side in Side.all {
+      best = max(best, worth(cheeks.with_morsel(side, food), food))
+    }
+  }
+
+  best
+}
+
+// Averages over the roll that follows a pick. `worth` is given what's kept and what's spilled.
+fn after_roll(cheeks: Cheeks, worth: fn(Cheeks, [Food]) -> F64) -> F64 {
+  if cheeks.strain() == 0 { return worth(cheeks, []) }
+
+  (kept, spilled) = cheeks.after_spill()
+  risk = F64(spilling_rolls(cheeks)) / F64(die_faces)
+  (1.0 - risk) * worth(cheeks, []) + risk * worth(kept, spilled)
+}
+
+fn haul(cheeks: Cheeks) -> F64 { F64(best_score(cheeks)) }

@@ -422,3 +422,13 @@ test "a hint keeps a block that's worth its risk" with scenarios {
     worthwhile_block_shown,
   )
 }
+
+const block_at_grab_shown: Str = embed "transcripts/block_at_grab.txt"
+
+test "a hint grabs the spilled morsel that the next picker needs" with scenarios {
+  check_game(
+    "--hamsters 3 --humans 3 --trips 1 --seed 471",
+    "al\nbl\ncl\npl\npl\nnl\nbr\nal\nar\nbr\nal\nar\nhint\nquit\n",
+    block_at_grab_shown,
+  )
+}

@@ -190,17 +190,22 @@ test "with enough spite, it never goes without when it could deny a rival's last
   seed: Int,
 ) {
   for_each_turn(hamsters, seed, (game, sight, remembered) => {
-    if sight.task is :grab(_) { return }
     move = choose(sight, remembered, Character { ..mabel, spite: 100_000.0 }).move
     if move is :tuck(_, _) { return }
 
+    :pick(dish) | :grab(dish) = sight.task else panic("the turn is at a dish")
     for rival in 0..hamsters {
-      turns = game.later_turns().filter(turn => turn.seat == rival and turn.task == sight.task)
+      turns = game.later_turns().filter(
+        turn => turn.seat == rival and (turn.task == :pick(dish) or turn.task == :grab(dish))
+      )
       if rival == sight.seat or turns.size != 1 { continue }
+
+      // A grab costs the rival room, so they'd hardly miss a small one.
+      missed = if turns[0].task is :grab(_) { worth_of_room } else { 0.0 }
       undisturbed = haul_after(game, move, rival)
       for food in sight.offered {
         for side in Side.all {
-          expect not is_more(undisturbed, haul_after(game, :tuck(food, side), rival))
+          expect not is_more(undisturbed - haul_after(game, :tuck(food, side), rival), missed)
         }
       }
     }

@@ -40,6 +40,7 @@
 - The computer's hamsters are all sharp, or with `--rivals gentle` all gentle. Any value but those two is a bad option.
 - A sharp hamster weighs a block against its own points at every pick and grab. It may take a morsel that it doesn't want, rather than pass or go home, but goes home if a block would risk too much of its haul. It never turns down a morsel that can cost it nothing.
 - A risky pick counts as a block for no more than it denies that rival on average, allowing for their grab if it spills. Any block that costs points has to leave the rival worse off than going without would, and than the move that the hamster gave up would.
+- At a grab, a block counts against rivals who still have a pick at this dish, as well as those who still have a grab. For a rival with both, it counts for whichever they'd miss more.
 - A sharp hamster may pass only while it has a safe pick left to save room for. With none, it always grabs, and grabbing rather than passing is no cause to gloat.
 - Among sharp hamsters, Mabel blocks most readily, Gus takes the most risks and Tilly the fewest.
 - A hamster gloats only if it would have made another move that it liked better, had it not cared about blocking.

@@ -59,7 +59,7 @@ The proofs cover what each move, hint and undo does. It's only tested that the g
 
 **The computer**
 - Its memory always matches the real cheeks, even after an undo.
-- Besides that memory, it gets only the morsels on offer, the trip's next dish and the turns to come. What it gets is the same whatever the die will roll, whatever the later dishes hold, and however a dish is shuffled.
+- Besides that memory, it gets only the dish in play, which of its morsels are on offer, the trip's next dish and the turns to come. What it gets is the same whatever the die will roll, whatever the later dishes hold, and however a dish is shuffled.
 - It always finds a move that's allowed, and that move is the one that's made.
 - Of the morsels that it's shown, a gentle hamster takes the one that gives the largest haul at a strain of 0 or 1. It goes home or passes only if there's none. Ties go to the emptier cheek, then the left, then the first food in the game's list. It looks at no rival's cheeks, never gloats, and unloads automatically.
 
@@ -75,7 +75,7 @@ The proofs cover what each move, hint and undo does. It's only tested that the g
 ## What's only tested
 - The deal, the order of turns, the odds of a spill, how much spills and from which cheek, and who may grab what. Apart from the deal, whole games are compared with a plain referee.
 - All that's printed, including the scores, the winner's name and the reason for a refusal. Whole games are followed from their printed lines alone, and the screen shows a person every dish that the computer sees.
-- That the computer, and so a hint, is shown every morsel that's on offer.
+- That the computer, and so a hint, is shown every morsel that's on offer, and at a grab the whole dish and its picks to come.
 - That the sharp computer plays sensibly: that it blocks, takes free points, gloats truthfully and keeps to each hamster's character.
 - How much strain there is, beyond whether there's any, and that the foods are listed in the order of the alphabet. A gentle hamster's choice is compared with a plain reading of its rule.
 - That a whole game with hints and undos prints the same turns as one with only the moves that were kept.

@@ -224,13 +224,20 @@ fn promise(cheeks: Cheeks, sight: Sight, rest: [Food]) -> F64 {
 // Estimates, for each food, the points that this rival loses if a morsel of it is gone for good.
 fn rough_losses(sight: Sight, rival: Seat, cheeks: Cheeks) -> [F64; 6] {
   turns = sight.waiting.count(seat => seat == rival)
+  now = losses_from(sight.offered, cheeks, turns, is_grab: sight.task is :grab(_))
+  picks = sight.pickers.count(seat => seat == rival)
+  later = losses_from(sight.whole_dish, cheeks, picks, is_grab: false)
+
+  // A rival who could grab the morsel or pick it only loses it once.
+  arrays.map(Food.all, food => max(now[Int(food)], later[Int(food)]))
+}
+
+fn losses_from(morsels: [Food], cheeks: Cheeks, turns: Size, is_grab: Bool) -> [F64; 6] {
   if turns == 0 { return [0.0; 6] }
 
-  appetites = arrays.map(Food.all, food => appetite(cheeks, food, is_grab: sight.task is :grab(_)))
-  arrays.map(Food.all, food => {
-    best_haul(appetites, sight.offered, turns)
-      - best_haul(appetites, without(sight.offered, food), turns)
-  })
+  appetites = arrays.map(Food.all, food => appetite(cheeks, food, is_grab))
+  undisturbed = best_haul(appetites, morsels, turns)
+  arrays.map(Food.all, food => undisturbed - best_haul(appetites, without(morsels, food), turns))
 }
 
 fn best_haul(appetites: [F64; 6], morsels: [Food], turns: Size) -> F64 {

@@ -31,6 +31,24 @@ test "it grabs a spilled morsel that would have joined the next grabber's run" {
   expect decision.move is :tuck(:corn, _) and decision.thwarted == 1
 }
 
+test "it grabs what a picker needs, unless the dish has another" {
+  remembered = [Cheeks([:pea]), Cheeks([:corn, :corn], [:corn])]
+  sight = Sight {
+    seat: 0,
+    task: :grab(0),
+    offered: [:corn],
+    picks_left: 10,
+    whole_dish: [:corn, :nut],
+    pickers: [1],
+  }
+
+  character = cast[each(0..4)]
+  decision = choose(sight, remembered, character)
+  expect decision.move is :tuck(:corn, _) and decision.thwarted == 1
+  expect choose(Sight { ..sight, whole_dish: [:corn, :corn, :nut] }, remembered, character).move
+    == :pass
+}
+
 test "it knows that a rival's grab is safe, however strained their cheeks are" {
   remembered = [Cheeks([:pea]), Cheeks(List.filled(7, Food.corn))]
   sight = Sight { seat: 0, task: :grab(0), offered: [:corn, :pea], waiting: [1] }

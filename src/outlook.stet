@@ -11,13 +11,25 @@ import ./unloading { best_score }
 pub fn after_move(sight: Sight, remembered: [Cheeks], move: Move, rival: Seat) -> F64 {
   theirs = remembered[rival]
   turns = sight.waiting.count(seat => seat == rival)
-  rest = if move is :tuck(food, _) { without(sight.offered, food) } else { sight.offered }
-  if sight.task is :grab(_) { return with_grab(theirs, rest, rest, 0) }
+  rest = left_by(move, sight.offered)
+  if sight.task is :grab(_) {
+    picks = sight.pickers.count(seat => seat == rival)
+    return with_grab(
+      theirs,
+      left_by(move, sight.whole_dish),
+      if turns > 0 { rest } else { [] },
+      picks,
+    )
+  }
 
   :tuck(food, side) = move else return with_picks(theirs, rest, turns)
   after_roll(remembered[sight.seat].with_morsel(side, food), (_, spilled) => {
     with_grab(theirs, rest + spilled, spilled, turns)
   })
+}
+
+fn left_by(move: Move, morsels: [Food]) -> List<Food> {
+  if move is :tuck(food, _) { without(morsels, food) } else { morsels }
 }
 
 // The dish includes what's spilled.

@@ -11,6 +11,10 @@ pub data Sight {
   next_dish: List<Food> = [],
   waiting: List<Seat> = [],  // a seat for each turn that's still to come at what's offered
   picks_left: Size = 0,      // for this hamster, after this turn
+
+  // At a grab, what's offered is only a part of the dish, which has its own turns to come.
+  whole_dish: List<Food> = [],
+  pickers: List<Seat> = [],  // a seat for each pick that's still to come at that dish
 }
 
 // True if it's plain from the sight alone that this move can be made.
@@ -40,6 +44,12 @@ pub fn look(game: Game) -> Sight {
   }
 
   later = game.later_turns()
+  var whole_dish = List<Food>(), pickers = List<Seat>()
+  if task is :grab(dish) {
+    whole_dish = sorted(game.cage.dishes[dish])
+    pickers = later.filter(other => other.task == :pick(dish)).map(other => other.seat)
+  }
+
   Sight {
     seat,
     task,
@@ -47,6 +57,8 @@ pub fn look(game: Game) -> Sight {
     next_dish,
     waiting: later.filter(other => other.task == task).map(other => other.seat),
     picks_left: later.count(other => other.seat == seat and other.task is :pick(_)),
+    whole_dish,
+    pickers,
   }
 }
 

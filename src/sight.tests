@@ -39,5 +39,10 @@ test "the turns that it counts on are the ones that then come" (hamsters: Hamste
     end = later.find_where(next => sight.task is :grab(_) and next.task is :pick(_)) else later.size
     expect sight.waiting
       == later[..end].filter(next => next.task == sight.task).map(next => next.seat)
+    if sight.task is :grab(dish) {
+      picks = later.filter(next => next.task == :pick(dish))
+      expect sight.pickers == picks.map(next => next.seat)
+      if picks.first() is some(next) { expect sight.whole_dish == next.offered }
+    }
   }
 }

@@ -208,6 +208,17 @@ test "the seed that's shown repeats the game" with scenarios {
   })
 }
 
+fn seed_help() -> Text {
+  shown = run_command("--help").stdout
+  shown.lines().first_where(line => line.starts_with("  --seed")) else panic("it's an option")
+}
+
+test "the help says what else it takes for a seed to repeat a game" with scenarios {
+  with_game(() => {
+    expect seed_help().ends_with("with the same --hamsters and --trips")
+  })
+}
+
 test "there's one trip for each hamster by default" with scenarios {
   with_game(() => {
     expect run_command("--hamsters 2").stdout.contains("Trip 1 of 2")

@@ -219,6 +219,30 @@ test "the help says what else it takes for a seed to repeat a game" with scenari
   })
 }
 
+// The first two dishes, which Pip is shown, and then every roll of the die.
+fn luck(options: Str, seed: Int) -> List<Text> {
+  shown = run_command("--seed {seed} {options}", input: wild_input(seed)).stdout
+  dishes = shown.lines().filter(line => line.contains("Dish: ") or line.contains("Next: "))
+  rolls = shown.split_text("a roll of ").map(rest => "{rest[..1]}")
+  dishes[..2].map(line => "{line}") + rolls[1..]
+}
+
+test "an option changes a seed's dishes and dice only if the help says so" (seed: Int)
+    with scenarios {
+  (option, changed) = each(
+    ("--hamsters", "--hamsters 3 --trips 1"),
+    ("--trips", "--hamsters 2 --trips 2"),
+    ("--humans", "--hamsters 2 --trips 1 --humans 2"),
+    ("--rivals", "--hamsters 2 --trips 1 --rivals gentle"),
+    ("--open-cheeks", "--hamsters 2 --trips 1 --open-cheeks"),
+  )
+  with_game(() => {
+    (one, other) = (luck("--hamsters 2 --trips 1", seed), luck(changed, seed))
+    both = min(one.size, other.size)
+    expect one[..both] == other[..both] or seed_help().contains(option)
+  })
+}
+
 test "there's one trip for each hamster by default" with scenarios {
   with_game(() => {
     expect run_command("--hamsters 2").stdout.contains("Trip 1 of 2")

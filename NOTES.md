@@ -49,5 +49,5 @@
 - An undo takes back the latest standing move that any person made on this trip, and all that followed it. A pass counts as a move, and so does a whole `auto`, or all that a food's name unloads. The computer forgets it all, and the die goes back. That turn is then shown again.
 - The people share three undos a trip, and unused ones don't carry over. Once a trip's scores are shown, it stands. An undo that's refused isn't spent, and "none left" is said ahead of "nothing to undo".
 - If a finished game had any hint or undo, the line after the verdict counts them, for everyone together. Refused undos don't count, and an undo lowers neither count.
-- A seed and the same moves repeat a game.
+- A seed, the same options and the same moves repeat a game.
 - `quit`, or the end of the input, leaves the game with no winner and exit code 0. A bad option exits with 2, and input that can't be read with 1. A closed pipe ends the game with 141. If output can't be written for another reason, play goes on, and the game then exits with 101.

@@ -9,6 +9,8 @@ A food-drafting game for the terminal. Hamsters take turns picking morsels from 
     tmp/main --trips 1 --open-cheeks    # a short game, with nothing to remember
     tmp/main --humans 0 --seed 5        # watch a game, the same one each time
 
+A seed repeats a game's dishes and dice only with the same `--hamsters` and `--trips`.
+
 This is `tmp/main --seed 12`, after `apple left` and `corn left`. The outermost morsels are beside the mouth, and your haul is the most that your cheeks would unload for now.
 
     Mabel remembers what Pip is saving, and smiles sweetly.

@@ -10,11 +10,11 @@ import ./session { Session }
 // Two Full Cheeks: draft food into two stacks, and unload it in runs that match.
 data Options {
   hamsters: HamsterCount = 3,  // how many hamsters play
-  humans: Size = 1,            // how many of them are played by people, or 0 to watch
-  rivals: Skill = :sharp,      // how the computer plays: gentle rivals never block on purpose
-  trips: TripCount?,           // how many trips they make (one for each hamster by default)
-  seed: Int?,                  // repeat the dishes and dice of an earlier game
-  open_cheeks: Bool,           // show everything in rivals' cheeks
+  humans: Size = 1,  // how many of them are played by people, or 0 to watch
+  rivals: Skill = :sharp,  // how the computer plays: gentle rivals never block on purpose
+  trips: TripCount?,  // how many trips they make (one for each hamster by default)
+  seed: Int?,  // repeat the dishes and dice of a game with the same --hamsters and --trips
+  open_cheeks: Bool,  // show everything in rivals' cheeks
 } where humans <= hamsters, "--humans is more than --hamsters"
 
 Options is cli.Cli { rivals as "--rivals" }

@@ -83,9 +83,12 @@ pub fn Cheeks.fuller_side(self) -> Side {
 
 // Returns what a spill would leave of these cheeks, and the morsels that it would drop.
 pub fn Cheeks.after_spill(self) -> (Cheeks, List<Food>) {
+  claim result.0.size() + result.1.size == @size()
+
   var kept = copy self, dropped = List<Food>()
   while kept.strain() > 0 {
     decreases kept.size()
+    invariant kept.size() + dropped.size == @size()
 
     dropped.push(kept.pop(kept.fuller_side()))
   }

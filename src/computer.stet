@@ -10,7 +10,7 @@ import ./limits { most_morsels }
 import ./memory { Memory }
 import ./outlook
 import ./sight { Sight }
-import ./unloading { best_score }
+import ./unloading { best_score, every_morsel_adds }
 
 // Rough odds of getting a food later on: for any food, and for each of it in sight, up to two.
 const odds_unseen = 0.1
@@ -90,31 +90,21 @@ fn choose_gently(sight: Sight, mine: Cheeks) -> Decision {
 }
 
 fn choose(sight: Sight, remembered: [Cheeks], character: Character) -> Decision {
+  proved require sight.seat < remembered.size
+  proved require every cheeks in remembered { cheeks.size() <= most_morsels }
+  claim never panics except ["deep recursion"]
+  claim sight.task is :unload or sight.invites(result.move)
+  claim if result.thwarted is some(rival) { rival < remembered.size }
+  claim sight.task is :unload or wastes_no_room(result.move, sight, remembered[sight.seat])
+
+  spite = character.spite
   choices = own_choices(sight, remembered[sight.seat], character.caution)
 
   // This is what it would take if it didn't care about blocking, or none if it would go without.
   favorite = choices.filter(choice => choice.is_wanted()).max_by(choice => choice.prospect)
 
-  var plans = choices.map(choice => Plan { choice, victim: sight.seat, harm: 0.0 })
-  for rival, cheeks in remembered {
-    if rival == sight.seat { continue }
-    losses = rough_losses(sight, rival, cheeks)
-    for edit plan in plans {
-      block = Plan { choice: plan.choice, victim: rival, harm: losses[Int(plan.choice.food)] }
-
-      // Looking ahead is slow, and can only lower the harm, so it's kept for blocks that could win.
-      if not is_more(block.harm, plan.harm) or not block.could_win(favorite, character.spite) {
-        continue
-      }
-
-      harm = real_harm(block, favorite, sight, remembered)
-      if is_more(harm, plan.harm) { plan = Plan { ..block, harm } }
-    }
-  }
-
-  best = plans
-      .filter(plan => plan.could_win(favorite, character.spite))
-      .max_by(plan => plan.worth(character.spite))
+  plans = plan_blocks(choices, favorite, sight, remembered, spite)
+  best = plans.filter(plan => plan.is_worthwhile(spite)).max_by(plan => plan.worth(spite))
     else return go_without(sight.task)
   Decision {
     move: best.choice.move(),
@@ -133,26 +123,51 @@ fn Choice.is_sacrifice(self, favorite: Choice?) -> Bool {
 
 fn Plan.worth(self, spite: F64) -> F64 { @choice.prospect + spite * @harm }
 
-// True if this is better than going without, and no worse than the favorite is with no harm at all.
+// True if this is better than going without, counting what the victim loses.
+fn Plan.is_worthwhile(self, spite: F64) -> Bool {
+  @choice.is_wanted() or is_more(@choice.margin + spite * @harm, 0.0)
+}
+
 fn Plan.could_win(self, favorite: Choice?, spite: F64) -> Bool {
-  is_more(@choice.margin + spite * @harm, 0.0)
-    and not (favorite is some(liked) and is_more(liked.prospect, @worth(spite)))
+  @is_worthwhile(spite) and not (favorite is some(liked) and is_more(liked.prospect, @worth(spite)))
 }
 
 // Estimates that are really equal can differ in their last digits, from the order of their sums.
 fn is_more(points: F64, than: F64) -> Bool { points > than + 0.000_000_001 }
 
+spec fn wants_any(choices: [Choice]) -> Bool {
+  any choice in choices { choice.is_wanted() }
+}
+
+spec fn is_free(sight: Sight, mine: Cheeks) -> Bool {
+  if sight.task is :grab(_) { sight.picks_left == 0 or not has_room(mine) } else { has_room(mine) }
+}
+
 // Weighs each way to take a morsel, with no thought for the rivals.
 fn own_choices(sight: Sight, mine: Cheeks, caution: F64) -> List<Choice> {
+  proved require mine.size() <= most_morsels
+  claim never panics except ["deep recursion"]
   claim every choice in result { sight.offered.has(choice.food) }
+  claim if is_free(sight, mine) and not sight.offered.is_empty() { wants_any(result) }
 
   threshold = if is_saving_room(sight, mine) { worth_of_room } else { 0.0 }
   var choices = List<Choice>()
-  for food in Food.all {
+  for at, food in Food.all {
+    invariant if is_free(sight, mine) and any seen in Food.all[..at] { sight.offered.has(seen) } {
+      wants_any(choices)
+    }
+
     if not sight.offered.has(food) { continue }
     rest = without(sight.offered, food)
-    for side in Side.all {
+    for tried, side in Side.all {
+      invariant if is_free(sight, mine) and any done in Side.all[..tried] {
+        sight.task is :grab(_) or mine.with_morsel(done, food).are_comfortable()
+      } {
+        wants_any(choices)
+      }
+
       fuller = mine.with_morsel(side, food)
+      proof every_morsel_adds(mine, fuller, side, food)
       gain = if sight.task is :grab(_) {
         sure_gain(mine, fuller)
       } else {
@@ -177,10 +192,16 @@ fn is_saving_room(sight: Sight, mine: Cheeks) -> Bool {
 }
 
 // The points that a grab adds, since it rolls no die.
-fn sure_gain(before: Cheeks, after: Cheeks) -> F64 { F64(best_score(after) - best_score(before)) }
+fn sure_gain(before: Cheeks, after: Cheeks) -> F64 {
+  claim if best_score(after) > best_score(before) { result >= 1.0 }
+
+  F64(best_score(after) - best_score(before))
+}
 
 // The points that a pick adds on average, given that it may end in a spill.
 fn expected_gain(before: Cheeks, after: Cheeks, caution: F64) -> F64 {
+  claim if best_score(after) > best_score(before) and after.strain() == 0 { result >= 1.0 }
+
   had = best_score(before)
   gain = F64(best_score(after) - had)
   if after.strain() == 0 { return gain }
@@ -221,6 +242,48 @@ fn promise(cheeks: Cheeks, sight: Sight, rest: [Food]) -> F64 {
   total
 }
 
+// Finds the rival who loses most by each choice, and how much that is.
+fn plan_blocks(
+  choices: [Choice],
+  favorite: Choice?,
+  sight: Sight,
+  remembered: [Cheeks],
+  spite: F64,
+) -> List<Plan> {
+  proved require sight.seat < remembered.size
+  proved require every cheeks in remembered { cheeks.size() <= most_morsels }
+  claim never panics except ["deep recursion"]
+  claim are_plans_for(result, choices, sight.seat, remembered.size)
+
+  var plans = choices.map(choice => Plan { choice, victim: sight.seat, harm: 0.0 })
+  for rival, cheeks in remembered {
+    invariant are_plans_for(plans, choices, sight.seat, remembered.size)
+
+    if rival == sight.seat { continue }
+    losses = rough_losses(sight, rival, cheeks)
+    for at, choice in choices {
+      invariant are_plans_for(plans, choices, sight.seat, remembered.size)
+
+      // Looking ahead is slow, and can only lower the harm, so it's kept for blocks that could win.
+      block = Plan { choice, victim: rival, harm: losses[Int(choice.food)] }
+      if not is_more(block.harm, plans[at].harm) or not block.could_win(favorite, spite) {
+        continue
+      }
+
+      harm = real_harm(block, favorite, sight, remembered)
+      if is_more(harm, plans[at].harm) { plans[at] = Plan { ..block, harm } }
+    }
+  }
+
+  plans
+}
+
+spec fn are_plans_for(plans: [Plan], choices: [Choice], seat: Seat, hamsters: Int) -> Bool {
+  plans.size == choices.size and every at, plan in plans {
+    identical(plan.choice, choices[at]) and (plan.victim == seat or plan.victim < hamsters)
+  }
+}
+
 // Estimates, for each food, the points that this rival loses if a morsel of it is gone for good.
 fn rough_losses(sight: Sight, rival: Seat, cheeks: Cheeks) -> [F64; 6] {
   turns = sight.waiting.count(seat => seat == rival)
@@ -248,6 +311,10 @@ fn best_haul(appetites: [F64; 6], morsels: [Food], turns: Size) -> F64 {
 // no more than it denies them. A sacrifice counts for nothing unless it leaves them worse off than
 // both going without and the favorite would.
 fn real_harm(block: Plan, favorite: Choice?, sight: Sight, remembered: [Cheeks]) -> F64 {
+  proved require sight.seat < remembered.size and block.victim < remembered.size
+  proved require every cheeks in remembered { cheeks.size() <= most_morsels }
+  claim never panics except ["deep recursion"]
+
   Plan { choice, victim, harm } = block
   is_sacrifice = choice.is_sacrifice(favorite)
   if not choice.is_risky and not is_sacrifice { return harm }

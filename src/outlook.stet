@@ -4,11 +4,16 @@ import ./cage { Seat }
 import ./cheeks { Cheeks, Side }
 import ./foods { Food, without }
 import ./game { Move, die_faces, picks_per_dish, spilling_rolls }
+import ./limits { most_morsels }
 import ./sight { Sight }
 import ./unloading { best_score }
 
 // Returns the rival's outlook once the hamster whose turn it is has made this move.
 pub fn after_move(sight: Sight, remembered: [Cheeks], move: Move, rival: Seat) -> F64 {
+  proved require sight.seat < remembered.size and rival < remembered.size
+  proved require every cheeks in remembered { cheeks.size() <= most_morsels }
+  claim never panics except ["deep recursion"]
+
   theirs = remembered[rival]
   turns = sight.waiting.count(seat => seat == rival)
   rest = left_by(move, sight.offered)
@@ -34,12 +39,18 @@ fn left_by(move: Move, morsels: [Food]) -> List<Food> {
 
 // The dish includes what's spilled.
 fn with_grab(cheeks: Cheeks, dish: [Food], spilled: [Food], picks: Size) -> F64 {
+  proved require cheeks.size() <= most_morsels
+  claim never panics except ["deep recursion"]
+
   best_tuck(cheeks, spilled, with_picks(cheeks, dish, picks), (fuller, food) => {
     with_picks(fuller, without(dish, food), picks)
   })
 }
 
 fn with_picks(cheeks: Cheeks, dish: [Food], picks: Size) -> F64 {
+  proved require cheeks.size() <= most_morsels + 1
+  claim never panics except ["deep recursion"]
+
   prove picks_per_dish == 2  // So there's a case for each number of picks.
   match picks {
     0 => haul(cheeks)
@@ -51,11 +62,14 @@ fn with_picks(cheeks: Cheeks, dish: [Food], picks: Size) -> F64 {
 }
 
 fn with_last_pick(cheeks: Cheeks, dish: [Food]) -> F64 {
+  proved require cheeks.size() <= most_morsels + 2
+  claim never panics except ["deep recursion"]
+
   best_tuck(cheeks, dish, haul(cheeks), (fuller, _) => after_roll(fuller, (kept, _) => haul(kept)))
 }
 
 // Returns the worth of the best way to take one of these morsels, or of going without.
-fn best_tuck(
+inline fn best_tuck(
   cheeks: Cheeks,
   morsels: [Food],
   going_without: F64,
@@ -73,7 +87,7 @@ fn best_tuck(
 }
 
 // Averages over the roll that follows a pick. `worth` is given what's kept and what's spilled.
-fn after_roll(cheeks: Cheeks, worth: fn(Cheeks, [Food]) -> F64) -> F64 {
+inline fn after_roll(cheeks: Cheeks, worth: fn(Cheeks, [Food]) -> F64) -> F64 {
   if cheeks.strain() == 0 { return worth(cheeks, []) }
 
   (kept, spilled) = cheeks.after_spill()

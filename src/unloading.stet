@@ -82,6 +82,49 @@ proof fn no_order_beats_most(
   }
 }
 
+// A run that's going never lowers what the cheeks can add, and nor does a longer one.
+proof fn a_run_only_helps(
+  left: [Food],
+  right: [Food],
+  one: Food?,
+  length: Int,
+  other: Food?,
+  longer: Int,
+) {
+  require 0 <= length <= longer, one is none or one == other
+  claim most(left, right, one, length) <= most(left, right, other, longer)
+
+  if left.last() is some(food) {
+    a_run_only_helps(
+      left[..left.size - 1],
+      right,
+      food,
+      if one == food { length + 1 } else { 1 },
+      food,
+      if other == food { longer + 1 } else { 1 },
+    )
+  }
+
+  if right.last() is some(food) {
+    a_run_only_helps(
+      left,
+      right[..right.size - 1],
+      food,
+      if one == food { length + 1 } else { 1 },
+      food,
+      if other == food { longer + 1 } else { 1 },
+    )
+  }
+}
+
+// One more morsel is worth at least a point, since it could be unloaded first.
+pub proof fn every_morsel_adds(cheeks: Cheeks, fuller: Cheeks, side: Side, food: Food) {
+  require fuller.extends(cheeks, side, food)
+  claim most(fuller.left, fuller.right, none, 0) > most(cheeks.left, cheeks.right, none, 0)
+
+  a_run_only_helps(cheeks.left, cheeks.right, none, 0, food, 1)
+}
+
 // A point partway through unloading: how many morsels are still in each cheek, and the current run.
 data Position { left: Size, right: Size, run: Run }
 
@@ -130,6 +173,7 @@ fn search(cheeks: Cheeks, at: Position, edit known: Map<Position, Int>) -> Int {
 
 // Returns the most points that these cheeks can add to a pile that ends with this run.
 pub fn best_score(cheeks: Cheeks, run: Run = Run {}) -> Int {
+  require 0 <= run.length <= most_searched - cheeks.left.size - cheeks.right.size
   claim result == most(cheeks.left, cheeks.right, run.food, run.length)
 
   var known = Map<Position, Int>()

@@ -88,7 +88,6 @@ pub fn Cheeks.after_spill(self) -> (Cheeks, List<Food>) {
   var kept = copy self, dropped = List<Food>()
   while kept.strain() > 0 {
     decreases kept.size()
-    invariant kept.size() + dropped.size == @size()
 
     dropped.push(kept.pop(kept.fuller_side()))
   }

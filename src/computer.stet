@@ -128,6 +128,7 @@ fn Plan.is_worthwhile(self, spite: F64) -> Bool {
   @choice.is_wanted() or is_more(@choice.margin + spite * @harm, 0.0)
 }
 
+// False if going without would beat this, or the favorite would even with no harm to its credit.
 fn Plan.could_win(self, favorite: Choice?, spite: F64) -> Bool {
   @is_worthwhile(spite) and not (favorite is some(liked) and is_more(liked.prospect, @worth(spite)))
 }
@@ -139,6 +140,7 @@ spec fn wants_any(choices: [Choice]) -> Bool {
   any choice in choices { choice.is_wanted() }
 }
 
+// True if the hamster could take a morsel with no risk, and has no room to save.
 spec fn is_free(sight: Sight, mine: Cheeks) -> Bool {
   if sight.task is :grab(_) { sight.picks_left == 0 or not has_room(mine) } else { has_room(mine) }
 }

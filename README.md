@@ -63,6 +63,7 @@ The proofs cover what each move, hint and undo does. It's only tested that the g
 - Its memory always matches the real cheeks, even after an undo.
 - Besides that memory, it gets only the dish in play, which of its morsels are on offer, the trip's next dish and the turns to come. What it gets is the same whatever the die will roll, whatever the later dishes hold, and however a dish is shuffled.
 - It always finds a move that's allowed, and that move is the one that's made.
+- Shown any morsel, a sharp hamster passes only if it has a pick left and a cheek that could take it safely, and goes home only if neither cheek could.
 - Of the morsels that it's shown, a gentle hamster takes the one that gives the largest haul at a strain of 0 or 1. It goes home or passes only if there's none. Ties go to the emptier cheek, then the left, then the first food in the game's list. It looks at no rival's cheeks, never gloats, and unloads automatically.
 
 **Hints and undos**
@@ -75,10 +76,12 @@ The proofs cover what each move, hint and undo does. It's only tested that the g
 - No option, seed or typed line can make the game overflow a number, index out of range or run out of stack, from the deal to the verdict. That leaves out running out of memory, and output that can't be written.
 
 ## What's only tested
+- Which options change a seed's dishes and dice.
 - The deal, the order of turns, the odds of a spill, how much spills and from which cheek, and who may grab what. Apart from the deal, whole games are compared with a plain referee.
 - All that's printed, including the scores, the winner's name and the reason for a refusal. Whole games are followed from their printed lines alone, and the screen shows a person every dish that the computer sees.
 - That the computer, and so a hint, is shown every morsel that's on offer, and at a grab the whole dish and its picks to come.
-- That the sharp computer plays sensibly: that it blocks, takes free points, gloats truthfully and keeps to each hamster's character.
+- That the sharp computer plays sensibly: that it blocks, takes a grab that it has room for, and keeps to each hamster's character.
+- That a block that it gloats over leaves the rival worse off, which is compared with a plain model of their grab and picks. That it never gloats over the move that it would make with no spite, and that in whole games it never goes home as its next move after a pass.
 - How much strain there is, beyond whether there's any, and that the foods are listed in the order of the alphabet. A gentle hamster's choice is compared with a plain reading of its rule.
 - That a whole game with hints and undos prints the same turns as one with only the moves that were kept.
 - That a hint at the burrow is the cheek that `auto` would take.

@@ -1,5 +1,4 @@
 // How a computer hamster chooses its move.
-import arrays
 import ./cage { Seat }
 import ./cast { Character, cast }
 import ./cheeks { Cheeks, Side, comfortable_size, is_comfortable }
@@ -287,25 +286,25 @@ spec fn are_plans_for(plans: [Plan], choices: [Choice], seat: Seat, hamsters: In
 }
 
 // Estimates, for each food, the points that this rival loses if a morsel of it is gone for good.
-fn rough_losses(sight: Sight, rival: Seat, cheeks: Cheeks) -> [F64; 6] {
+fn rough_losses(sight: Sight, rival: Seat, cheeks: Cheeks) -> List<F64> {
   turns = sight.waiting.count(seat => seat == rival)
   now = losses_from(sight.offered, cheeks, turns, is_grab: sight.task is :grab(_))
   picks = sight.pickers.count(seat => seat == rival)
   later = losses_from(sight.whole_dish, cheeks, picks, is_grab: false)
 
   // A rival who could grab the morsel or pick it only loses it once.
-  arrays.map(Food.all, food => max(now[Int(food)], later[Int(food)]))
+  Food.all.map(food => max(now[Int(food)], later[Int(food)]))
 }
 
-fn losses_from(morsels: [Food], cheeks: Cheeks, turns: Size, is_grab: Bool) -> [F64; 6] {
-  if turns == 0 { return [0.0; 6] }
+fn losses_from(morsels: [Food], cheeks: Cheeks, turns: Size, is_grab: Bool) -> List<F64> {
+  if turns == 0 { return List.filled(Food.all.size, 0.0) }
 
-  appetites = arrays.map(Food.all, food => appetite(cheeks, food, is_grab))
+  appetites = Food.all.map(food => appetite(cheeks, food, is_grab))
   undisturbed = best_haul(appetites, morsels, turns)
-  arrays.map(Food.all, food => undisturbed - best_haul(appetites, without(morsels, food), turns))
+  Food.all.map(food => undisturbed - best_haul(appetites, without(morsels, food), turns))
 }
 
-fn best_haul(appetites: [F64; 6], morsels: [Food], turns: Size) -> F64 {
+fn best_haul(appetites: [F64], morsels: [Food], turns: Size) -> F64 {
   morsels.map(food => appetites[Int(food)]).sorted_by(points => points).last_items(turns).sum()
 }
 

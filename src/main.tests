@@ -7,7 +7,7 @@ import ./replay { exchanges, kept_moves }
 // Its first dish is corn x2, apple, seed and berry, and its second is apple, corn and pea x3.
 const duel = "--seed 1 --hamsters 2 --humans 2 --trips 1"
 
-fn with_game(scene: fn()) { scenarios.run(main, autostart: false, scene) }
+pub fn with_game(scene: fn()) { scenarios.run(main, autostart: false, scene) }
 
 test "two people play a game to its end" with scenarios {
   with_game(() => {
@@ -272,198 +272,4 @@ test "rivals are sharp by default, and can only be sharp or gentle" with scenari
       expect refused.exit_code == 2 and refused.stdout == "" and refused.stderr.contains("rivals")
     }
   })
-}
-
-// Expects a game to print just these lines.
-fn check_game(options: Str, input: Str, expected: Str) {
-  with_game(() => {
-    played = run_command(options, input)
-    expect played.stdout == expected and played.exit_code == 0 and played.stderr == ""
-  })
-}
-
-const gentle_rivals_shown: Str = embed "transcripts/gentle_rivals.txt"
-
-test "gentle rivals play a whole trip" with scenarios {
-  check_game("--hamsters 3 --humans 0 --trips 1 --seed 5 --rivals gentle", "", gentle_rivals_shown)
-}
-
-const hints_shown: Str = embed "transcripts/hints.txt"
-
-test "hints show the haul, and whom a move would block" with scenarios {
-  check_game(
-    "--hamsters 2 --humans 1 --trips 1 --seed 5 --rivals sharp",
-    "hint\ncorn left\nHINT\nseed left\nhint\nquit\n",
-    hints_shown,
-  )
-}
-
-const three_undos_shown: Str = embed "transcripts/three_undos.txt"
-
-test "undos go further back, until none are left" with scenarios {
-  check_game(
-    "--hamsters 3 --humans 1 --trips 3 --seed 12",
-    "undo\napple left\ncorn left\nundo\nundo\nundo\nseed right\nundo\nnut left\nundo\nquit\n",
-    three_undos_shown,
-  )
-}
-
-const same_roll_shown: Str = embed "transcripts/same_roll.txt"
-
-test "the same move meets the same roll, and an unloading can be undone" with scenarios {
-  check_game(
-    "--hamsters 2 --humans 1 --trips 1 --seed 4 --rivals gentle",
-    "apple left\nberry left\napple left\nundo\napple left\nhome\nundo\nhome\nhint\nleft\nundo\nauto\n",
-    same_roll_shown,
-  )
-}
-
-const two_people_shown: Str = embed "transcripts/two_people.txt"
-
-test "one person takes back another's move" with scenarios {
-  check_game(
-    "--hamsters 2 --humans 2 --trips 1 --seed 4",
-    "apple left\nberry left\nberry left\nnut left\napple left\nhint\nundo\nquit\n",
-    two_people_shown,
-  )
-}
-
-const two_trips_shown: Str = embed "transcripts/two_trips.txt"
-
-test "a scored trip stands, and the next has its own undos" with scenarios {
-  check_game(
-    "--hamsters 2 --humans 1 --trips 2 --seed 7 --rivals gentle",
-    "apple left\nundo\napple left\napple left\nhome\nauto\nundo\nberry left\nundo\nhome\n",
-    two_trips_shown,
-  )
-}
-
-const named_foods_shown: Str = embed "transcripts/named_foods.txt"
-
-test "a name unloads the left cheek and then the right" with scenarios {
-  check_game(
-    "--hamsters 2 --humans 1 --trips 1 --seed 3",
-    "apple left\ncorn right\napple left\ncorn right\ncorn left\nhome\ncorn\napple\n",
-    named_foods_shown,
-  )
-}
-
-const short_names_shown: Str = embed "transcripts/short_names.txt"
-
-test "a name ignores case and spaces, and may be shortened" with scenarios {
-  check_game(
-    "--hamsters 2 --humans 1 --trips 1 --seed 6 --rivals gentle",
-    "apple left\ncorn right\ncorn left\npea right\ncorn left\nhome\n PEA \nco\na\n",
-    short_names_shown,
-  )
-}
-
-const name_undone_shown: Str = embed "transcripts/name_undone.txt"
-
-test "a name carries on a run, and one undo takes it back" with scenarios {
-  check_game(
-    "--hamsters 2 --humans 1 --trips 1 --seed 3 --rivals gentle",
-    "apple left\nnut right\napple left\nnut right\nnut left\nhome\nright\nnut\nundo\nhint\nn\nauto\n",
-    name_undone_shown,
-  )
-}
-
-const names_refused_shown: Str = embed "transcripts/names_refused.txt"
-
-test "a name is refused at a pick, with a cheek, or if none is carried" with scenarios {
-  check_game(
-    "--hamsters 2 --humans 1 --trips 1 --seed 13",
-    "apple\napple left\nberry right\napple left\nberry right\napple left\nhome\nseed\nberry right\nberries\nberry\nberry\napple\n",
-    names_refused_shown,
-  )
-}
-
-const name_at_grab_shown: Str = embed "transcripts/name_at_grab.txt"
-
-test "a name alone doesn't grab" with scenarios {
-  check_game(
-    "--hamsters 2 --humans 1 --trips 1 --seed 12",
-    "corn left\nnut right\napple left\napple right\nberry left\nnut\npass\nquit\n",
-    name_at_grab_shown,
-  )
-}
-
-const name_ends_trip_shown: Str = embed "transcripts/name_ends_trip.txt"
-
-test "a name that ends a turn can be undone, but not one that scores the trip" with scenarios {
-  check_game(
-    "--hamsters 2 --humans 2 --trips 2 --seed 4",
-    "apple left\nberry left\nberry right\nhome\nhome\napple\nberry\nundo\nberry\nberry\nundo\nquit\n",
-    name_ends_trip_shown,
-  )
-}
-
-const behind_other_food_shown: Str = embed "transcripts/behind_other_food.txt"
-
-test "a name is refused for food that's behind another, and a alone means apple" with scenarios {
-  check_game(
-    "--hamsters 2 --humans 2 --trips 1 --seed 3",
-    "al\nhome\ncl\nar\nhome\napple\na\na\ncorn\na\n",
-    behind_other_food_shown,
-  )
-}
-
-const no_false_gloat_shown: Str = embed "transcripts/no_false_gloat.txt"
-
-test "a hint names no rival for a morsel that it would take anyway" with scenarios {
-  check_game(
-    "--hamsters 4 --humans 4 --trips 1 --seed 121",
-    "al\nal\ncl\ncl\ncl\npl\nsl\nsl\nar\ncr\nsl\npr\nbl\nbl\nnr\nnl\ncr\nnr\npr\nar\ncr\nsl\nar\nbl\nnr\nnl\nar\nbl\nal\nbl\nbl\nbr\npl\npass\npl\ncr\nbl\nbl\npass\npass\nhint\nquit\n",
-    no_false_gloat_shown,
-  )
-}
-
-const free_grab_shown: Str = embed "transcripts/free_grab.txt"
-
-test "with no safe pick left, a hint takes a free morsel" with scenarios {
-  check_game(
-    "--hamsters 2 --humans 2 --trips 1 --seed 52",
-    "nl\nal\nnl\ncl\nar\nsr\nbl\npl\nsr\nsl\nsr\ncr\ncr\npl\nal\nal\nal\nsr\ncr\npl\nhint\npl\nhome\nnr\nhome\nauto\nauto\n",
-    free_grab_shown,
-  )
-}
-
-const saved_room_shown: Str = embed "transcripts/saved_room.txt"
-
-test "with a safe pick left, a hint passes to save room" with scenarios {
-  check_game(
-    "--hamsters 2 --humans 2 --trips 1 --seed 291",
-    "nl\npl\npl\nbl\npr\npl\nbl\nnr\ncl\nhint\nquit\n",
-    saved_room_shown,
-  )
-}
-
-const helpful_block_shown: Str = embed "transcripts/helpful_block.txt"
-
-test "a hint goes home rather than risk a block that would help the rival" with scenarios {
-  check_game(
-    "--hamsters 2 --humans 2 --trips 1 --seed 5804",
-    "bl\nbl\nal\npl\nbr\nbr\nal\nnl\npl\nsl\nnr\npr\ncl\npass\nar\nsl\ncl\nar\npass\npr\npass\npl\npr\nnl\nar\nnr\nhint\nhome\nnr\nauto\nauto\n",
-    helpful_block_shown,
-  )
-}
-
-const worthwhile_block_shown: Str = embed "transcripts/worthwhile_block.txt"
-
-test "a hint keeps a block that's worth its risk" with scenarios {
-  check_game(
-    "--hamsters 2 --humans 2 --trips 1 --seed 252",
-    "cl\ncl\nbl\nal\ncr\nbl\nnl\npr\nbl\ncr\nar\nnl\nbl\nbr\nal\nar\nsr\nar\nnr\nnl\nhint\nquit\n",
-    worthwhile_block_shown,
-  )
-}
-
-const block_at_grab_shown: Str = embed "transcripts/block_at_grab.txt"
-
-test "a hint grabs the spilled morsel that the next picker needs" with scenarios {
-  check_game(
-    "--hamsters 3 --humans 3 --trips 1 --seed 471",
-    "al\nbl\ncl\npl\npl\nnl\nbr\nal\nar\nbr\nal\nar\nhint\nquit\n",
-    block_at_grab_shown,
-  )
 }

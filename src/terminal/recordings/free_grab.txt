@@ -1,3 +1,5 @@
+# With no safe pick left, a hint takes a free morsel.
+$ tmp/main --hamsters 2 --humans 2 --trips 1 --seed 52
 TWO FULL CHEEKS  (=^.^=)  seed 52
 Runs of matching food score, but what goes in last comes out first.
 Type a pick such as "corn left" or "cl", or help for the rules.
@@ -13,6 +15,7 @@ New to this? Try hint, undo and --rivals gentle.
   Next: apple, berry, pea x2, seed
   Spill risk: left safe, right safe
 Pip, your pick? (FOOD left, FOOD right, home)
+> nl
 Pip tucks the nut in on the left.
 
   Pip   (nut =^.^= )
@@ -23,6 +26,7 @@ Pip tucks the nut in on the left.
   Next: apple, berry, pea x2, seed
   Spill risk: left safe, right safe
 Mabel, your pick? (FOOD left, FOOD right, home)
+> al
 Mabel tucks the apple in on the left.
 
   Pip     (nut =^.^= )
@@ -33,6 +37,7 @@ Mabel tucks the apple in on the left.
   Next: apple, berry, pea x2, seed
   Spill risk: left safe, right safe
 Pip, your pick? (FOOD left, FOOD right, home)
+> nl
 Pip tucks the nut in on the left.
 
   Pip   (? nut =^.^= )
@@ -43,6 +48,7 @@ Pip tucks the nut in on the left.
   Next: apple, berry, pea x2, seed
   Spill risk: left safe, right safe
 Mabel, your pick? (FOOD left, FOOD right, home)
+> cl
 Mabel tucks the corn in on the left.
 
 --- Trip 1 of 1, dish 2 of 6 ---
@@ -55,6 +61,7 @@ Mabel tucks the corn in on the left.
   Next: corn, nut, seed x3
   Spill risk: left 1 in 6, right safe
 Mabel, your pick? (FOOD left, FOOD right, home)
+> ar
 Mabel tucks the apple in on the right.
 
   Pip   (nut nut =^.^= )
@@ -65,6 +72,7 @@ Mabel tucks the apple in on the right.
   Next: corn, nut, seed x3
   Spill risk: left 1 in 6, right safe
 Pip, your pick? (FOOD left, FOOD right, home)
+> sr
 Pip tucks the seed in on the right.
 
   Pip        (? nut =^.^= seed)
@@ -75,6 +83,7 @@ Pip tucks the seed in on the right.
   Next: corn, nut, seed x3
   Spill risk: left safe, right safe
 Mabel, your pick? (FOOD left, FOOD right, home)
+> bl
 Mabel tucks the berry in on the left.
 
   Pip     (nut nut =^.^= seed)
@@ -85,6 +94,7 @@ Mabel tucks the berry in on the left.
   Next: corn, nut, seed x3
   Spill risk: left safe, right safe
 Pip, your pick? (FOOD left, FOOD right, home)
+> pl
 Pip tucks the pea in on the left.
 
 --- Trip 1 of 1, dish 3 of 6 ---
@@ -97,6 +107,7 @@ Pip tucks the pea in on the left.
   Next: apple x2, berry, corn, pea
   Spill risk: left 1 in 6, right safe
 Pip, your pick? (FOOD left, FOOD right, home)
+> sr
 Pip tucks the seed in on the right.
 
   Pip            (? ? pea =^.^= seed ?)
@@ -107,6 +118,7 @@ Pip tucks the seed in on the right.
   Next: apple x2, berry, corn, pea
   Spill risk: left 1 in 6, right safe
 Mabel, your pick? (FOOD left, FOOD right, home)
+> sl
 Mabel tucks the seed in on the left.
   Mabel's cheeks wobble: a roll of 3 against a strain of 1. They hold.
 
@@ -118,6 +130,7 @@ Mabel tucks the seed in on the left.
   Next: apple x2, berry, corn, pea
   Spill risk: left safe, right safe
 Pip, your pick? (FOOD left, FOOD right, home)
+> sr
 Pip tucks the seed in on the right.
 
   Pip                 (? ? pea =^.^= seed ? ?)
@@ -128,6 +141,7 @@ Pip tucks the seed in on the right.
   Next: apple x2, berry, corn, pea
   Spill risk: left 3 in 6, right safe
 Mabel, your pick? (FOOD left, FOOD right, home)
+> cr
 Mabel tucks the corn in on the right.
 
 --- Trip 1 of 1, dish 4 of 6 ---
@@ -140,6 +154,7 @@ Mabel tucks the corn in on the right.
   Next: apple, corn, pea x2, seed
   Spill risk: left 2 in 6, right safe
 Mabel, your pick? (FOOD left, FOOD right, home)
+> cr
 Mabel tucks the corn in on the right.
 
   Pip   (nut nut pea =^.^= seed seed seed)
@@ -150,6 +165,7 @@ Mabel tucks the corn in on the right.
   Next: apple, corn, pea x2, seed
   Spill risk: left safe, right safe
 Pip, your pick? (FOOD left, FOOD right, home)
+> pl
 Pip tucks the pea in on the left.
 
   Pip               (? ? ? pea =^.^= seed ? ?)
@@ -160,6 +176,7 @@ Pip tucks the pea in on the left.
   Next: apple, corn, pea x2, seed
   Spill risk: left 1 in 6, right safe
 Mabel, your pick? (FOOD left, FOOD right, home)
+> al
 Mabel tucks the apple in on the left.
   Mabel's cheeks wobble: a roll of 5 against a strain of 1. They hold.
 
@@ -171,6 +188,7 @@ Mabel tucks the apple in on the left.
   Next: apple, corn, pea x2, seed
   Spill risk: left 1 in 6, right safe
 Pip, your pick? (FOOD left, FOOD right, home)
+> al
 Pip tucks the apple in on the left.
   Pip's cheeks wobble: a roll of 1 against a strain of 1. Splutter!
   The apple pops out of Pip's left cheek.
@@ -183,6 +201,7 @@ Pip tucks the apple in on the left.
   Next: apple, corn, pea x2, seed
   Spilled: apple
 Mabel, grab one for free? (FOOD left, FOOD right, pass)
+> al
 Mabel grabs the spilled apple, and tucks it in on the left!
 
 --- Trip 1 of 1, dish 5 of 6 ---
@@ -195,6 +214,7 @@ Mabel grabs the spilled apple, and tucks it in on the left!
   Next: berry x3, corn, nut
   Spill risk: left 1 in 6, right safe
 Pip, your pick? (FOOD left, FOOD right, home)
+> sr
 Pip tucks the seed in on the right.
 
   Pip                           (? ? ? pea =^.^= seed ? ? ?)
@@ -205,6 +225,7 @@ Pip tucks the seed in on the right.
   Next: berry x3, corn, nut
   Spill risk: left 5 in 6, right 2 in 6
 Mabel, your pick? (FOOD left, FOOD right, home)
+> cr
 Mabel tucks the corn in on the right.
   Mabel's cheeks wobble: a roll of 6 against a strain of 2. They hold.
 
@@ -216,6 +237,7 @@ Mabel tucks the corn in on the right.
   Next: berry x3, corn, nut
   Spill risk: left 1 in 6, right 1 in 6
 Pip, your pick? (FOOD left, FOOD right, home)
+> pl
 Pip tucks the pea in on the left.
   Pip's cheeks wobble: a roll of 1 against a strain of 1. Splutter!
   The pea pops out of Pip's left cheek.
@@ -228,8 +250,10 @@ Pip tucks the pea in on the left.
   Next: berry x3, corn, nut
   Spilled: pea
 Mabel, grab one for free? (FOOD left, FOOD right, pass)
+> hint
 Hint: pea left (haul 18 to 19)
 Mabel, grab one for free? (FOOD left, FOOD right, pass)
+> pl
 Mabel grabs the spilled pea, and tucks it in on the left!
 
   Pip                               (? ? ? pea =^.^= seed ? ? ?)
@@ -240,6 +264,7 @@ Mabel grabs the spilled pea, and tucks it in on the left!
   Next: berry x3, corn, nut
   Spill risk: left 6 in 6, right 4 in 6
 Mabel, your pick? (FOOD left, FOOD right, home)
+> home
 Mabel scurries home.
 
 --- Trip 1 of 1, dish 6 of 6 ---
@@ -252,6 +277,7 @@ Mabel scurries home.
   Next: the burrow
   Spill risk: left 1 in 6, right 1 in 6
 Pip, your pick? (FOOD left, FOOD right, home)
+> nr
 Pip tucks the nut in on the right.
   Pip's cheeks wobble: a roll of 6 against a strain of 1. They hold.
 
@@ -263,6 +289,7 @@ Pip tucks the nut in on the right.
   Next: the burrow
   Spill risk: left 2 in 6, right 2 in 6
 Pip, your pick? (FOOD left, FOOD right, home)
+> home
 Pip scurries home.
 
 --- Trip 1 of 1, at the burrows ---
@@ -271,12 +298,14 @@ Pip scurries home.
   Unloaded: nothing (0 points)
   Best score in reach: 19
 Pip, unload which cheek? (left, right, FOOD, auto)
+> auto
 Pip unloads: L L L L R R R R R
 
   (apple corn berry seed apple apple pea =^o^= corn corn corn apple)
   Unloaded: nothing (0 points)
   Best score in reach: 19
 Mabel, unload which cheek? (left, right, FOOD, auto)
+> auto
 Mabel unloads: L L L L L L R R R L R
 
 === Scores after trip 1 ===

@@ -1,3 +1,5 @@
+# A name that ends a turn can be undone, but not one that scores the trip.
+$ tmp/main --hamsters 2 --humans 2 --trips 2 --seed 4
 TWO FULL CHEEKS  (=^.^=)  seed 4
 Runs of matching food score, but what goes in last comes out first.
 Type a pick such as "corn left" or "cl", or help for the rules.
@@ -13,6 +15,7 @@ New to this? Try hint, undo and --rivals gentle.
   Next: apple, berry, nut x2, pea
   Spill risk: left safe, right safe
 Pip, your pick? (FOOD left, FOOD right, home)
+> apple left
 Pip tucks the apple in on the left.
 
   Pip   (apple =^.^= )
@@ -23,6 +26,7 @@ Pip tucks the apple in on the left.
   Next: apple, berry, nut x2, pea
   Spill risk: left safe, right safe
 Mabel, your pick? (FOOD left, FOOD right, home)
+> berry left
 Mabel tucks the berry in on the left.
 
   Pip   (apple =^.^= )
@@ -33,6 +37,7 @@ Mabel tucks the berry in on the left.
   Next: apple, berry, nut x2, pea
   Spill risk: left safe, right safe
 Pip, your pick? (FOOD left, FOOD right, home)
+> berry right
 Pip tucks the berry in on the right.
 
   Pip   (apple =^.^= berry)
@@ -43,6 +48,7 @@ Pip tucks the berry in on the right.
   Next: apple, berry, nut x2, pea
   Spill risk: left safe, right safe
 Mabel, your pick? (FOOD left, FOOD right, home)
+> home
 Mabel scurries home.
 
 --- Trip 1 of 2, dish 2 of 6 ---
@@ -55,6 +61,7 @@ Mabel scurries home.
   Next: apple, berry, corn x3
   Spill risk: left safe, right safe
 Pip, your pick? (FOOD left, FOOD right, home)
+> home
 Pip scurries home.
 
 --- Trip 1 of 2, at the burrows ---
@@ -63,30 +70,35 @@ Pip scurries home.
   Unloaded: nothing (0 points)
   Best score in reach: 2
 Pip, unload which cheek? (left, right, FOOD, auto)
+> apple
 Pip unloads: L
 
   ( =^o^= berry)
   Unloaded: apple (1 point)
   Best score in reach: 2
 Pip, unload which cheek? (left, right, FOOD, auto)
+> berry
 Pip unloads: R
 
   (berry =^o^= )
   Unloaded: nothing (0 points)
   Best score in reach: 1
 Mabel, unload which cheek? (left, right, FOOD, auto)
+> undo
 Pip takes back a move (2 left this trip).
 
   ( =^o^= berry)
   Unloaded: apple (1 point)
   Best score in reach: 2
 Pip, unload which cheek? (left, right, FOOD, auto)
+> berry
 Pip unloads: R
 
   (berry =^o^= )
   Unloaded: nothing (0 points)
   Best score in reach: 1
 Mabel, unload which cheek? (left, right, FOOD, auto)
+> berry
 Mabel unloads: L
 
 === Scores after trip 1 ===
@@ -104,6 +116,8 @@ Mabel unloads: L
   Next: apple x2, nut x2, seed
   Spill risk: left safe, right safe
 Mabel, your pick? (FOOD left, FOOD right, home)
+> undo
 There's nothing to undo on this trip.
 Mabel, your pick? (FOOD left, FOOD right, home)
+> quit
 You curl up for a nap, and leave the game unfinished.

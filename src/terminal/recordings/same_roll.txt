@@ -1,3 +1,5 @@
+# The same move meets the same roll, and an unloading can be undone.
+$ tmp/main --hamsters 2 --humans 1 --trips 1 --seed 4 --rivals gentle
 TWO FULL CHEEKS  (=^.^=)  seed 4
 Runs of matching food score, but what goes in last comes out first.
 Type a pick such as "corn left" or "cl", or help for the rules.
@@ -13,6 +15,7 @@ New to this? Try hint, undo and --rivals gentle.
   Next: apple, berry, nut x2, pea
   Spill risk: left safe, right safe
 Pip, your pick? (FOOD left, FOOD right, home)
+> apple left
 Pip tucks the apple in on the left.
 Mabel tucks the berry in on the left.
 
@@ -24,6 +27,7 @@ Mabel tucks the berry in on the left.
   Next: apple, berry, nut x2, pea
   Spill risk: left safe, right safe
 Pip, your pick? (FOOD left, FOOD right, home)
+> berry left
 Pip tucks the berry in on the left.
 Mabel tucks the nut in on the right.
 
@@ -38,6 +42,7 @@ Mabel tucks the berry in on the left.
   Next: apple, berry, corn x3
   Spill risk: left 1 in 6, right safe
 Pip, your pick? (FOOD left, FOOD right, home)
+> apple left
 Pip tucks the apple in on the left.
   Pip's cheeks wobble: a roll of 1 against a strain of 1. Splutter!
   The apple pops out of Pip's left cheek.
@@ -52,6 +57,7 @@ Mabel tucks the nut in on the left.
   Next: apple, berry, corn x3
   Spill risk: left 1 in 6, right safe
 Pip, your pick? (FOOD left, FOOD right, home)
+> undo
 Pip takes back a move (2 left this trip).
 
   Pip   (apple berry =^.^= )
@@ -62,6 +68,7 @@ Pip takes back a move (2 left this trip).
   Next: apple, berry, corn x3
   Spill risk: left 1 in 6, right safe
 Pip, your pick? (FOOD left, FOOD right, home)
+> apple left
 Pip tucks the apple in on the left.
   Pip's cheeks wobble: a roll of 1 against a strain of 1. Splutter!
   The apple pops out of Pip's left cheek.
@@ -76,6 +83,7 @@ Mabel tucks the nut in on the left.
   Next: apple, berry, corn x3
   Spill risk: left 1 in 6, right safe
 Pip, your pick? (FOOD left, FOOD right, home)
+> home
 Pip scurries home.
 
 --- Trip 1 of 1, dish 3 of 6 ---
@@ -96,6 +104,7 @@ Mabel scurries home.
   Unloaded: nothing (0 points)
   Best score in reach: 2
 Pip, unload which cheek? (left, right, FOOD, auto)
+> undo
 Pip takes back a move (1 left this trip).
 
 --- Trip 1 of 1, dish 2 of 6 ---
@@ -108,6 +117,7 @@ Pip takes back a move (1 left this trip).
   Next: apple, berry, corn x3
   Spill risk: left 1 in 6, right safe
 Pip, your pick? (FOOD left, FOOD right, home)
+> home
 Pip scurries home.
 
 --- Trip 1 of 1, dish 3 of 6 ---
@@ -128,20 +138,24 @@ Mabel scurries home.
   Unloaded: nothing (0 points)
   Best score in reach: 2
 Pip, unload which cheek? (left, right, FOOD, auto)
+> hint
 Hint: left
 Pip, unload which cheek? (left, right, FOOD, auto)
+> left
 Pip unloads: L
 
   (apple =^o^= )
   Unloaded: berry (1 point)
   Best score in reach: 2
 Pip, unload which cheek? (left, right, FOOD, auto)
+> undo
 Pip takes back a move (0 left this trip).
 
   (apple berry =^o^= )
   Unloaded: nothing (0 points)
   Best score in reach: 2
 Pip, unload which cheek? (left, right, FOOD, auto)
+> auto
 Pip unloads: L L
 Mabel unloads: L L L L L R R R R
 

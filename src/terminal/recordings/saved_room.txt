@@ -1,3 +1,5 @@
+# With a safe pick left, a hint passes to save room.
+$ tmp/main --hamsters 2 --humans 2 --trips 1 --seed 291
 TWO FULL CHEEKS  (=^.^=)  seed 291
 Runs of matching food score, but what goes in last comes out first.
 Type a pick such as "corn left" or "cl", or help for the rules.
@@ -13,6 +15,7 @@ New to this? Try hint, undo and --rivals gentle.
   Next: berry, nut x2, pea x2
   Spill risk: left safe, right safe
 Pip, your pick? (FOOD left, FOOD right, home)
+> nl
 Pip tucks the nut in on the left.
 
   Pip   (nut =^.^= )
@@ -23,6 +26,7 @@ Pip tucks the nut in on the left.
   Next: berry, nut x2, pea x2
   Spill risk: left safe, right safe
 Mabel, your pick? (FOOD left, FOOD right, home)
+> pl
 Mabel tucks the pea in on the left.
 
   Pip   (nut =^.^= )
@@ -33,6 +37,7 @@ Mabel tucks the pea in on the left.
   Next: berry, nut x2, pea x2
   Spill risk: left safe, right safe
 Pip, your pick? (FOOD left, FOOD right, home)
+> pl
 Pip tucks the pea in on the left.
 
   Pip   (? pea =^.^= )
@@ -43,6 +48,7 @@ Pip tucks the pea in on the left.
   Next: berry, nut x2, pea x2
   Spill risk: left safe, right safe
 Mabel, your pick? (FOOD left, FOOD right, home)
+> bl
 Mabel tucks the berry in on the left.
 
 --- Trip 1 of 1, dish 2 of 6 ---
@@ -55,6 +61,7 @@ Mabel tucks the berry in on the left.
   Next: apple x2, corn, seed x2
   Spill risk: left 1 in 6, right safe
 Mabel, your pick? (FOOD left, FOOD right, home)
+> pr
 Mabel tucks the pea in on the right.
 
   Pip   (nut pea =^.^= )
@@ -65,6 +72,7 @@ Mabel tucks the pea in on the right.
   Next: apple x2, corn, seed x2
   Spill risk: left 1 in 6, right safe
 Pip, your pick? (FOOD left, FOOD right, home)
+> pl
 Pip tucks the pea in on the left.
   Pip's cheeks wobble: a roll of 2 against a strain of 1. They hold.
 
@@ -76,6 +84,7 @@ Pip tucks the pea in on the left.
   Next: apple x2, corn, seed x2
   Spill risk: left safe, right safe
 Mabel, your pick? (FOOD left, FOOD right, home)
+> bl
 Mabel tucks the berry in on the left.
 
   Pip   (nut pea pea =o.o= )
@@ -86,6 +95,7 @@ Mabel tucks the berry in on the left.
   Next: apple x2, corn, seed x2
   Spill risk: left 2 in 6, right safe
 Pip, your pick? (FOOD left, FOOD right, home)
+> nr
 Pip tucks the nut in on the right.
 
 --- Trip 1 of 1, dish 3 of 6 ---
@@ -98,6 +108,7 @@ Pip tucks the nut in on the right.
   Next: berry, corn x2, seed x2
   Spill risk: left 1 in 6, right safe
 Pip, your pick? (FOOD left, FOOD right, home)
+> cl
 Pip tucks the corn in on the left.
   Pip's cheeks wobble: a roll of 1 against a strain of 1. Splutter!
   The corn pops out of Pip's left cheek.
@@ -110,6 +121,8 @@ Pip tucks the corn in on the left.
   Next: berry, corn x2, seed x2
   Spilled: corn
 Mabel, grab one for free? (FOOD left, FOOD right, pass)
+> hint
 Hint: pass
 Mabel, grab one for free? (FOOD left, FOOD right, pass)
+> quit
 You curl up for a nap, and leave the game unfinished.

@@ -1,3 +1,5 @@
+# Undos go further back, until none are left.
+$ tmp/main --hamsters 3 --humans 1 --trips 3 --seed 12
 TWO FULL CHEEKS  (=^.^=)  seed 12
 Runs of matching food score, but what goes in last comes out first.
 Type a pick such as "corn left" or "cl", or help for the rules.
@@ -14,8 +16,10 @@ New to this? Try hint, undo and --rivals gentle.
   Next: apple, berry, corn, nut x2, pea, seed
   Spill risk: left safe, right safe
 Pip, your pick? (FOOD left, FOOD right, home)
+> undo
 There's nothing to undo on this trip.
 Pip, your pick? (FOOD left, FOOD right, home)
+> apple left
 Pip tucks the apple in on the left.
 Mabel tucks the nut in on the left.
 Gus tucks the nut in on the left.
@@ -29,6 +33,7 @@ Gus tucks the nut in on the left.
   Next: apple, berry, corn, nut x2, pea, seed
   Spill risk: left safe, right safe
 Pip, your pick? (FOOD left, FOOD right, home)
+> corn left
 Pip tucks the corn in on the left.
 Mabel tucks the berry in on the left.
 Gus tucks the seed in on the left.
@@ -47,6 +52,7 @@ Gus tucks the nut in on the right.
   Next: apple, berry x3, corn x2, seed
   Spill risk: left 1 in 6, right safe
 Pip, your pick? (FOOD left, FOOD right, home)
+> undo
 Pip takes back a move (2 left this trip).
 
 --- Trip 1 of 3, dish 1 of 6 ---
@@ -60,6 +66,7 @@ Pip takes back a move (2 left this trip).
   Next: apple, berry, corn, nut x2, pea, seed
   Spill risk: left safe, right safe
 Pip, your pick? (FOOD left, FOOD right, home)
+> undo
 Pip takes back a move (1 left this trip).
 
   Pip   ( =^.^= )
@@ -71,8 +78,10 @@ Pip takes back a move (1 left this trip).
   Next: apple, berry, corn, nut x2, pea, seed
   Spill risk: left safe, right safe
 Pip, your pick? (FOOD left, FOOD right, home)
+> undo
 There's nothing to undo on this trip.
 Pip, your pick? (FOOD left, FOOD right, home)
+> seed right
 Pip tucks the seed in on the right.
 Mabel remembers what Pip is saving, and smiles sweetly.
 Mabel tucks the seed in on the left.
@@ -87,6 +96,7 @@ Gus tucks the nut in on the left.
   Next: apple, berry, corn, nut x2, pea, seed
   Spill risk: left safe, right safe
 Pip, your pick? (FOOD left, FOOD right, home)
+> undo
 Pip takes back a move (0 left this trip).
 
   Pip   ( =^.^= )
@@ -98,6 +108,7 @@ Pip takes back a move (0 left this trip).
   Next: apple, berry, corn, nut x2, pea, seed
   Spill risk: left safe, right safe
 Pip, your pick? (FOOD left, FOOD right, home)
+> nut left
 Pip tucks the nut in on the left.
 Mabel tucks the nut in on the left.
 Gus tucks the seed in on the left.
@@ -111,6 +122,8 @@ Gus tucks the seed in on the left.
   Next: apple, berry, corn, nut x2, pea, seed
   Spill risk: left safe, right safe
 Pip, your pick? (FOOD left, FOOD right, home)
+> undo
 No undos are left on this trip.
 Pip, your pick? (FOOD left, FOOD right, home)
+> quit
 You curl up for a nap, and leave the game unfinished.

@@ -1,3 +1,5 @@
+# A scored trip stands, and the next has its own undos.
+$ tmp/main --hamsters 2 --humans 1 --trips 2 --seed 7 --rivals gentle
 TWO FULL CHEEKS  (=^.^=)  seed 7
 Runs of matching food score, but what goes in last comes out first.
 Type a pick such as "corn left" or "cl", or help for the rules.
@@ -13,6 +15,7 @@ New to this? Try hint, undo and --rivals gentle.
   Next: berry, nut, pea, seed x2
   Spill risk: left safe, right safe
 Pip, your pick? (FOOD left, FOOD right, home)
+> apple left
 Pip tucks the apple in on the left.
 Mabel tucks the apple in on the left.
 
@@ -24,6 +27,7 @@ Mabel tucks the apple in on the left.
   Next: berry, nut, pea, seed x2
   Spill risk: left safe, right safe
 Pip, your pick? (FOOD left, FOOD right, home)
+> undo
 Pip takes back a move (2 left this trip).
 
   Pip   ( =^.^= )
@@ -34,6 +38,7 @@ Pip takes back a move (2 left this trip).
   Next: berry, nut, pea, seed x2
   Spill risk: left safe, right safe
 Pip, your pick? (FOOD left, FOOD right, home)
+> apple left
 Pip tucks the apple in on the left.
 Mabel tucks the apple in on the left.
 
@@ -45,6 +50,7 @@ Mabel tucks the apple in on the left.
   Next: berry, nut, pea, seed x2
   Spill risk: left safe, right safe
 Pip, your pick? (FOOD left, FOOD right, home)
+> apple left
 Pip tucks the apple in on the left.
 Mabel tucks the nut in on the right.
 
@@ -59,6 +65,7 @@ Mabel tucks the nut in on the left.
   Next: apple x2, corn, nut, seed
   Spill risk: left 1 in 6, right safe
 Pip, your pick? (FOOD left, FOOD right, home)
+> home
 Pip scurries home.
 Mabel tucks the berry in on the right.
 
@@ -82,6 +89,7 @@ Mabel scurries home.
   Unloaded: nothing (0 points)
   Best score in reach: 3
 Pip, unload which cheek? (left, right, FOOD, auto)
+> auto
 Pip unloads: L L
 Mabel unloads: L L R R R L L R L
 
@@ -101,8 +109,10 @@ Mabel tucks the berry in on the left.
   Next: apple, berry, seed x3
   Spill risk: left safe, right safe
 Pip, your pick? (FOOD left, FOOD right, home)
+> undo
 There's nothing to undo on this trip.
 Pip, your pick? (FOOD left, FOOD right, home)
+> berry left
 Pip tucks the berry in on the left.
 Mabel tucks the nut in on the right.
 
@@ -114,6 +124,7 @@ Mabel tucks the nut in on the right.
   Next: apple, berry, seed x3
   Spill risk: left safe, right safe
 Pip, your pick? (FOOD left, FOOD right, home)
+> undo
 Pip takes back a move (2 left this trip).
 
   Pip        ( =^.^= )
@@ -124,6 +135,7 @@ Pip takes back a move (2 left this trip).
   Next: apple, berry, seed x3
   Spill risk: left safe, right safe
 Pip, your pick? (FOOD left, FOOD right, home)
+> home
 Pip scurries home.
 Mabel tucks the berry in on the right.
 

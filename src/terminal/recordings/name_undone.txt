@@ -1,3 +1,5 @@
+# A name carries on a run, and one undo takes it back.
+$ tmp/main --hamsters 2 --humans 1 --trips 1 --seed 3 --rivals gentle
 TWO FULL CHEEKS  (=^.^=)  seed 3
 Runs of matching food score, but what goes in last comes out first.
 Type a pick such as "corn left" or "cl", or help for the rules.
@@ -13,6 +15,7 @@ New to this? Try hint, undo and --rivals gentle.
   Next: apple, corn, nut x2, seed
   Spill risk: left safe, right safe
 Pip, your pick? (FOOD left, FOOD right, home)
+> apple left
 Pip tucks the apple in on the left.
 Mabel tucks the corn in on the left.
 
@@ -24,6 +27,7 @@ Mabel tucks the corn in on the left.
   Next: apple, corn, nut x2, seed
   Spill risk: left safe, right safe
 Pip, your pick? (FOOD left, FOOD right, home)
+> nut right
 Pip tucks the nut in on the right.
 Mabel tucks the pea in on the right.
 
@@ -38,6 +42,7 @@ Mabel tucks the corn in on the left.
   Next: berry x3, corn, nut
   Spill risk: left safe, right safe
 Pip, your pick? (FOOD left, FOOD right, home)
+> apple left
 Pip tucks the apple in on the left.
 Mabel tucks the nut in on the right.
 
@@ -49,6 +54,7 @@ Mabel tucks the nut in on the right.
   Next: berry x3, corn, nut
   Spill risk: left safe, right safe
 Pip, your pick? (FOOD left, FOOD right, home)
+> nut right
 Pip tucks the nut in on the right.
 
 --- Trip 1 of 1, dish 3 of 6 ---
@@ -61,6 +67,7 @@ Pip tucks the nut in on the right.
   Next: apple, berry x2, pea x2
   Spill risk: left safe, right safe
 Pip, your pick? (FOOD left, FOOD right, home)
+> nut left
 Pip tucks the nut in on the left.
 Mabel tucks the corn in on the left.
 
@@ -72,6 +79,7 @@ Mabel tucks the corn in on the left.
   Next: apple, berry x2, pea x2
   Spill risk: left safe, right safe
 Pip, your pick? (FOOD left, FOOD right, home)
+> home
 Pip scurries home.
 Mabel tucks the berry in on the right.
 
@@ -90,32 +98,38 @@ Mabel scurries home.
   Unloaded: nothing (0 points)
   Best score in reach: 9
 Pip, unload which cheek? (left, right, FOOD, auto)
+> right
 Pip unloads: R
 
   (apple apple nut =^o^= nut)
   Unloaded: nut (1 point)
   Best score in reach: 9
 Pip, unload which cheek? (left, right, FOOD, auto)
+> nut
 Pip unloads: L R
 
   (apple apple =^o^= )
   Unloaded: nut x3 (6 points)
   Best score in reach: 9
 Pip, unload which cheek? (left, right, FOOD, auto)
+> undo
 Pip takes back a move (2 left this trip).
 
   (apple apple nut =^o^= nut)
   Unloaded: nut (1 point)
   Best score in reach: 9
 Pip, unload which cheek? (left, right, FOOD, auto)
+> hint
 Hint: left
 Pip, unload which cheek? (left, right, FOOD, auto)
+> n
 Pip unloads: L R
 
   (apple apple =^o^= )
   Unloaded: nut x3 (6 points)
   Best score in reach: 9
 Pip, unload which cheek? (left, right, FOOD, auto)
+> auto
 Pip unloads: L L
 Mabel unloads: L L R R L L L R R
 

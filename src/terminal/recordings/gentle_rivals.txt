@@ -1,3 +1,5 @@
+# Gentle rivals play a whole trip.
+$ tmp/main --hamsters 3 --humans 0 --trips 1 --seed 5 --rivals gentle
 TWO FULL CHEEKS  (=^.^=)  seed 5
 Runs of matching food score, but what goes in last comes out first.
 Type a pick such as "corn left" or "cl", or help for the rules.

@@ -1,3 +1,5 @@
+# A hint keeps a block that's worth its risk.
+$ tmp/main --hamsters 2 --humans 2 --trips 1 --seed 252
 TWO FULL CHEEKS  (=^.^=)  seed 252
 Runs of matching food score, but what goes in last comes out first.
 Type a pick such as "corn left" or "cl", or help for the rules.
@@ -13,6 +15,7 @@ New to this? Try hint, undo and --rivals gentle.
   Next: berry, corn, nut, pea x2
   Spill risk: left safe, right safe
 Pip, your pick? (FOOD left, FOOD right, home)
+> cl
 Pip tucks the corn in on the left.
 
   Pip   (corn =^.^= )
@@ -23,6 +26,7 @@ Pip tucks the corn in on the left.
   Next: berry, corn, nut, pea x2
   Spill risk: left safe, right safe
 Mabel, your pick? (FOOD left, FOOD right, home)
+> cl
 Mabel tucks the corn in on the left.
 
   Pip   (corn =^.^= )
@@ -33,6 +37,7 @@ Mabel tucks the corn in on the left.
   Next: berry, corn, nut, pea x2
   Spill risk: left safe, right safe
 Pip, your pick? (FOOD left, FOOD right, home)
+> bl
 Pip tucks the berry in on the left.
 
   Pip   (? berry =^.^= )
@@ -43,6 +48,7 @@ Pip tucks the berry in on the left.
   Next: berry, corn, nut, pea x2
   Spill risk: left safe, right safe
 Mabel, your pick? (FOOD left, FOOD right, home)
+> al
 Mabel tucks the apple in on the left.
 
 --- Trip 1 of 1, dish 2 of 6 ---
@@ -55,6 +61,7 @@ Mabel tucks the apple in on the left.
   Next: apple, berry, corn, nut, seed
   Spill risk: left 1 in 6, right safe
 Mabel, your pick? (FOOD left, FOOD right, home)
+> cr
 Mabel tucks the corn in on the right.
 
   Pip   (corn berry =^.^= )
@@ -65,6 +72,7 @@ Mabel tucks the corn in on the right.
   Next: apple, berry, corn, nut, seed
   Spill risk: left 1 in 6, right safe
 Pip, your pick? (FOOD left, FOOD right, home)
+> bl
 Pip tucks the berry in on the left.
   Pip's cheeks wobble: a roll of 2 against a strain of 1. They hold.
 
@@ -76,6 +84,7 @@ Pip tucks the berry in on the left.
   Next: apple, berry, corn, nut, seed
   Spill risk: left safe, right safe
 Mabel, your pick? (FOOD left, FOOD right, home)
+> nl
 Mabel tucks the nut in on the left.
 
   Pip   (corn berry berry =o.o= )
@@ -86,6 +95,7 @@ Mabel tucks the nut in on the left.
   Next: apple, berry, corn, nut, seed
   Spill risk: left 2 in 6, right safe
 Pip, your pick? (FOOD left, FOOD right, home)
+> pr
 Pip tucks the pea in on the right.
 
 --- Trip 1 of 1, dish 3 of 6 ---
@@ -98,6 +108,7 @@ Pip tucks the pea in on the right.
   Next: apple x2, berry, pea, seed
   Spill risk: left 1 in 6, right safe
 Pip, your pick? (FOOD left, FOOD right, home)
+> bl
 Pip tucks the berry in on the left.
   Pip's cheeks wobble: a roll of 5 against a strain of 1. They hold.
 
@@ -109,6 +120,7 @@ Pip tucks the berry in on the left.
   Next: apple x2, berry, pea, seed
   Spill risk: left 1 in 6, right safe
 Mabel, your pick? (FOOD left, FOOD right, home)
+> cr
 Mabel tucks the corn in on the right.
 
   Pip   (corn berry berry berry =o.o= pea)
@@ -119,6 +131,7 @@ Mabel tucks the corn in on the right.
   Next: apple x2, berry, pea, seed
   Spill risk: left 3 in 6, right safe
 Pip, your pick? (FOOD left, FOOD right, home)
+> ar
 Pip tucks the apple in on the right.
 
   Pip      (? ? ? berry =^.^= apple ?)
@@ -129,6 +142,7 @@ Pip tucks the apple in on the right.
   Next: apple x2, berry, pea, seed
   Spill risk: left safe, right safe
 Mabel, your pick? (FOOD left, FOOD right, home)
+> nl
 Mabel tucks the nut in on the left.
 
 --- Trip 1 of 1, dish 4 of 6 ---
@@ -141,6 +155,7 @@ Mabel tucks the nut in on the left.
   Next: berry, corn, nut, pea, seed
   Spill risk: left 2 in 6, right safe
 Mabel, your pick? (FOOD left, FOOD right, home)
+> bl
 Mabel tucks the berry in on the left.
   Mabel's cheeks wobble: a roll of 1 against a strain of 2. Splutter!
   The berry pops out of Mabel's left cheek.
@@ -153,6 +168,7 @@ Mabel tucks the berry in on the left.
   Next: berry, corn, nut, pea, seed
   Spilled: berry
 Pip, grab one for free? (FOOD left, FOOD right, pass)
+> br
 Pip grabs the spilled berry, and tucks it in on the right!
 
   Pip   (corn berry berry berry =^.^= berry apple pea)
@@ -163,6 +179,7 @@ Pip grabs the spilled berry, and tucks it in on the right!
   Next: berry, corn, nut, pea, seed
   Spill risk: left 1 in 6, right safe
 Pip, your pick? (FOOD left, FOOD right, home)
+> al
 Pip tucks the apple in on the left.
   Pip's cheeks wobble: a roll of 2 against a strain of 1. They hold.
 
@@ -174,6 +191,7 @@ Pip tucks the apple in on the left.
   Next: berry, corn, nut, pea, seed
   Spill risk: left 2 in 6, right safe
 Mabel, your pick? (FOOD left, FOOD right, home)
+> ar
 Mabel tucks the apple in on the right.
 
   Pip   (corn berry berry berry apple =o.o= berry apple pea)
@@ -184,6 +202,7 @@ Mabel tucks the apple in on the right.
   Next: berry, corn, nut, pea, seed
   Spill risk: left 3 in 6, right 1 in 6
 Pip, your pick? (FOOD left, FOOD right, home)
+> sr
 Pip tucks the seed in on the right.
   Pip's cheeks wobble: a roll of 1 against a strain of 1. Splutter!
   The apple pops out of Pip's left cheek.
@@ -196,6 +215,7 @@ Pip tucks the seed in on the right.
   Next: berry, corn, nut, pea, seed
   Spilled: apple
 Mabel, grab one for free? (FOOD left, FOOD right, pass)
+> ar
 Mabel grabs the spilled apple, and tucks it in on the right!
 
 --- Trip 1 of 1, dish 5 of 6 ---
@@ -208,6 +228,7 @@ Mabel grabs the spilled apple, and tucks it in on the right!
   Next: nut x2, pea, seed x2
   Spill risk: left 1 in 6, right 1 in 6
 Pip, your pick? (FOOD left, FOOD right, home)
+> nr
 Pip tucks the nut in on the right.
   Pip's cheeks wobble: a roll of 1 against a strain of 1. Splutter!
   The nut pops out of Pip's right cheek.
@@ -220,6 +241,7 @@ Pip tucks the nut in on the right.
   Next: nut x2, pea, seed x2
   Spilled: nut
 Mabel, grab one for free? (FOOD left, FOOD right, pass)
+> nl
 Mabel grabs the spilled nut, and tucks it in on the left!
 
   Pip              (? ? ? berry =^.^= seed ? ? ?)
@@ -230,6 +252,8 @@ Mabel grabs the spilled nut, and tucks it in on the left!
   Next: nut x2, pea, seed x2
   Spill risk: left 2 in 6, right 2 in 6
 Mabel, your pick? (FOOD left, FOOD right, home)
+> hint
 Hint: berry left (haul 18 to 19), to block Pip
 Mabel, your pick? (FOOD left, FOOD right, home)
+> quit
 You curl up for a nap, and leave the game unfinished.

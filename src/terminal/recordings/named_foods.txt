@@ -1,3 +1,5 @@
+# A name unloads the left cheek and then the right.
+$ tmp/main --hamsters 2 --humans 1 --trips 1 --seed 3
 TWO FULL CHEEKS  (=^.^=)  seed 3
 Runs of matching food score, but what goes in last comes out first.
 Type a pick such as "corn left" or "cl", or help for the rules.
@@ -13,6 +15,7 @@ New to this? Try hint, undo and --rivals gentle.
   Next: apple, corn, nut x2, seed
   Spill risk: left safe, right safe
 Pip, your pick? (FOOD left, FOOD right, home)
+> apple left
 Pip tucks the apple in on the left.
 Mabel tucks the nut in on the left.
 
@@ -24,6 +27,7 @@ Mabel tucks the nut in on the left.
   Next: apple, corn, nut x2, seed
   Spill risk: left safe, right safe
 Pip, your pick? (FOOD left, FOOD right, home)
+> corn right
 Pip tucks the corn in on the right.
 Mabel tucks the seed in on the left.
 
@@ -38,6 +42,7 @@ Mabel tucks the nut in on the right.
   Next: berry x3, corn, nut
   Spill risk: left safe, right safe
 Pip, your pick? (FOOD left, FOOD right, home)
+> apple left
 Pip tucks the apple in on the left.
 Mabel tucks the nut in on the right.
 
@@ -49,6 +54,7 @@ Mabel tucks the nut in on the right.
   Next: berry x3, corn, nut
   Spill risk: left safe, right safe
 Pip, your pick? (FOOD left, FOOD right, home)
+> corn right
 Pip tucks the corn in on the right.
 
 --- Trip 1 of 1, dish 3 of 6 ---
@@ -61,6 +67,7 @@ Pip tucks the corn in on the right.
   Next: apple, berry x2, pea x2
   Spill risk: left safe, right safe
 Pip, your pick? (FOOD left, FOOD right, home)
+> corn left
 Pip tucks the corn in on the left.
 Mabel tucks the nut in on the right.
 
@@ -72,6 +79,7 @@ Mabel tucks the nut in on the right.
   Next: apple, berry x2, pea x2
   Spill risk: left safe, right safe
 Pip, your pick? (FOOD left, FOOD right, home)
+> home
 Pip scurries home.
 Mabel tucks the berry in on the left.
 
@@ -98,12 +106,14 @@ Mabel scurries home.
   Unloaded: nothing (0 points)
   Best score in reach: 9
 Pip, unload which cheek? (left, right, FOOD, auto)
+> corn
 Pip unloads: L R R
 
   (apple apple =^o^= )
   Unloaded: corn x3 (6 points)
   Best score in reach: 9
 Pip, unload which cheek? (left, right, FOOD, auto)
+> apple
 Pip unloads: L L
 Mabel unloads: L L L L R L R R R R
 

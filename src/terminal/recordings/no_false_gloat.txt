@@ -1,3 +1,5 @@
+# A hint names no rival for a morsel that it would take anyway.
+$ tmp/main --hamsters 4 --humans 4 --trips 1 --seed 121
 TWO FULL CHEEKS  (=^.^=)  seed 121
 Runs of matching food score, but what goes in last comes out first.
 Type a pick such as "corn left" or "cl", or help for the rules.
@@ -15,6 +17,7 @@ New to this? Try hint, undo and --rivals gentle.
   Next: apple, berry x2, corn, nut x3, pea, seed
   Spill risk: left safe, right safe
 Pip, your pick? (FOOD left, FOOD right, home)
+> al
 Pip tucks the apple in on the left.
 
   Pip   (apple =^.^= )
@@ -27,6 +30,7 @@ Pip tucks the apple in on the left.
   Next: apple, berry x2, corn, nut x3, pea, seed
   Spill risk: left safe, right safe
 Mabel, your pick? (FOOD left, FOOD right, home)
+> al
 Mabel tucks the apple in on the left.
 
   Pip   (apple =^.^= )
@@ -39,6 +43,7 @@ Mabel tucks the apple in on the left.
   Next: apple, berry x2, corn, nut x3, pea, seed
   Spill risk: left safe, right safe
 Gus, your pick? (FOOD left, FOOD right, home)
+> cl
 Gus tucks the corn in on the left.
 
   Pip   (apple =^.^= )
@@ -51,6 +56,7 @@ Gus tucks the corn in on the left.
   Next: apple, berry x2, corn, nut x3, pea, seed
   Spill risk: left safe, right safe
 Tilly, your pick? (FOOD left, FOOD right, home)
+> cl
 Tilly tucks the corn in on the left.
 
   Pip   (apple =^.^= )
@@ -63,6 +69,7 @@ Tilly tucks the corn in on the left.
   Next: apple, berry x2, corn, nut x3, pea, seed
   Spill risk: left safe, right safe
 Pip, your pick? (FOOD left, FOOD right, home)
+> cl
 Pip tucks the corn in on the left.
 
   Pip   (? corn =^.^= )
@@ -75,6 +82,7 @@ Pip tucks the corn in on the left.
   Next: apple, berry x2, corn, nut x3, pea, seed
   Spill risk: left safe, right safe
 Mabel, your pick? (FOOD left, FOOD right, home)
+> pl
 Mabel tucks the pea in on the left.
 
   Pip   (? corn =^.^= )
@@ -87,6 +95,7 @@ Mabel tucks the pea in on the left.
   Next: apple, berry x2, corn, nut x3, pea, seed
   Spill risk: left safe, right safe
 Gus, your pick? (FOOD left, FOOD right, home)
+> sl
 Gus tucks the seed in on the left.
 
   Pip   (? corn =^.^= )
@@ -99,6 +108,7 @@ Gus tucks the seed in on the left.
   Next: apple, berry x2, corn, nut x3, pea, seed
   Spill risk: left safe, right safe
 Tilly, your pick? (FOOD left, FOOD right, home)
+> sl
 Tilly tucks the seed in on the left.
 
 --- Trip 1 of 1, dish 2 of 6 ---
@@ -113,6 +123,7 @@ Tilly tucks the seed in on the left.
   Next: apple x2, berry x2, corn x2, nut, pea, seed
   Spill risk: left 1 in 6, right safe
 Mabel, your pick? (FOOD left, FOOD right, home)
+> ar
 Mabel tucks the apple in on the right.
 
   Pip      (? corn =^.^= )
@@ -125,6 +136,7 @@ Mabel tucks the apple in on the right.
   Next: apple x2, berry x2, corn x2, nut, pea, seed
   Spill risk: left 1 in 6, right safe
 Gus, your pick? (FOOD left, FOOD right, home)
+> cr
 Gus tucks the corn in on the right.
 
   Pip      (? corn =^.^= )
@@ -137,6 +149,7 @@ Gus tucks the corn in on the right.
   Next: apple x2, berry x2, corn x2, nut, pea, seed
   Spill risk: left 1 in 6, right safe
 Tilly, your pick? (FOOD left, FOOD right, home)
+> sl
 Tilly tucks the seed in on the left.
   Tilly's cheeks wobble: a roll of 4 against a strain of 1. They hold.
 
@@ -150,6 +163,7 @@ Tilly tucks the seed in on the left.
   Next: apple x2, berry x2, corn x2, nut, pea, seed
   Spill risk: left 1 in 6, right safe
 Pip, your pick? (FOOD left, FOOD right, home)
+> pr
 Pip tucks the pea in on the right.
 
   Pip      (? corn =^.^= pea)
@@ -162,6 +176,7 @@ Pip tucks the pea in on the right.
   Next: apple x2, berry x2, corn x2, nut, pea, seed
   Spill risk: left safe, right safe
 Mabel, your pick? (FOOD left, FOOD right, home)
+> bl
 Mabel tucks the berry in on the left.
 
   Pip      (? corn =^.^= pea)
@@ -174,6 +189,7 @@ Mabel tucks the berry in on the left.
   Next: apple x2, berry x2, corn x2, nut, pea, seed
   Spill risk: left safe, right safe
 Gus, your pick? (FOOD left, FOOD right, home)
+> bl
 Gus tucks the berry in on the left.
 
   Pip           (? corn =^.^= pea)
@@ -186,6 +202,7 @@ Gus tucks the berry in on the left.
   Next: apple x2, berry x2, corn x2, nut, pea, seed
   Spill risk: left 2 in 6, right safe
 Tilly, your pick? (FOOD left, FOOD right, home)
+> nr
 Tilly tucks the nut in on the right.
 
   Pip   (apple corn =^.^= pea)
@@ -198,6 +215,7 @@ Tilly tucks the nut in on the right.
   Next: apple x2, berry x2, corn x2, nut, pea, seed
   Spill risk: left safe, right safe
 Pip, your pick? (FOOD left, FOOD right, home)
+> nl
 Pip tucks the nut in on the left.
 
 --- Trip 1 of 1, dish 3 of 6 ---
@@ -212,6 +230,7 @@ Pip tucks the nut in on the left.
   Next: apple x2, berry x3, nut x2, pea x2
   Spill risk: left 1 in 6, right safe
 Gus, your pick? (FOOD left, FOOD right, home)
+> cr
 Gus tucks the corn in on the right.
 
   Pip          (? ? nut =^.^= pea)
@@ -224,6 +243,7 @@ Gus tucks the corn in on the right.
   Next: apple x2, berry x3, nut x2, pea x2
   Spill risk: left 1 in 6, right safe
 Tilly, your pick? (FOOD left, FOOD right, home)
+> nr
 Tilly tucks the nut in on the right.
 
   Pip   (apple corn nut =^.^= pea)
@@ -236,6 +256,7 @@ Tilly tucks the nut in on the right.
   Next: apple x2, berry x3, nut x2, pea x2
   Spill risk: left 1 in 6, right safe
 Pip, your pick? (FOOD left, FOOD right, home)
+> pr
 Pip tucks the pea in on the right.
 
   Pip           (? ? nut =^.^= pea ?)
@@ -248,6 +269,7 @@ Pip tucks the pea in on the right.
   Next: apple x2, berry x3, nut x2, pea x2
   Spill risk: left 1 in 6, right safe
 Mabel, your pick? (FOOD left, FOOD right, home)
+> ar
 Mabel tucks the apple in on the right.
 
   Pip           (? ? nut =^.^= pea ?)
@@ -260,6 +282,7 @@ Mabel tucks the apple in on the right.
   Next: apple x2, berry x3, nut x2, pea x2
   Spill risk: left safe, right safe
 Gus, your pick? (FOOD left, FOOD right, home)
+> cr
 Gus tucks the corn in on the right.
 
   Pip          (? ? nut =^.^= pea ?)
@@ -272,6 +295,7 @@ Gus tucks the corn in on the right.
   Next: apple x2, berry x3, nut x2, pea x2
   Spill risk: left safe, right safe
 Tilly, your pick? (FOOD left, FOOD right, home)
+> sl
 Tilly tucks the seed in on the left.
 
   Pip   (apple corn nut =^.^= pea pea)
@@ -284,6 +308,7 @@ Tilly tucks the seed in on the left.
   Next: apple x2, berry x3, nut x2, pea x2
   Spill risk: left safe, right safe
 Pip, your pick? (FOOD left, FOOD right, home)
+> ar
 Pip tucks the apple in on the right.
 
   Pip           (? ? nut =^.^= apple ? ?)
@@ -296,6 +321,7 @@ Pip tucks the apple in on the right.
   Next: apple x2, berry x3, nut x2, pea x2
   Spill risk: left safe, right safe
 Mabel, your pick? (FOOD left, FOOD right, home)
+> bl
 Mabel tucks the berry in on the left.
 
 --- Trip 1 of 1, dish 4 of 6 ---
@@ -310,6 +336,7 @@ Mabel tucks the berry in on the left.
   Next: apple, berry, corn, nut, pea, seed x4
   Spill risk: left 2 in 6, right safe
 Tilly, your pick? (FOOD left, FOOD right, home)
+> nr
 Tilly tucks the nut in on the right.
 
   Pip   (apple corn nut =^.^= apple pea pea)
@@ -322,6 +349,7 @@ Tilly tucks the nut in on the right.
   Next: apple, berry, corn, nut, pea, seed x4
   Spill risk: left safe, right safe
 Pip, your pick? (FOOD left, FOOD right, home)
+> nl
 Pip tucks the nut in on the left.
 
   Pip               (? ? ? nut =^.^= apple ? ?)
@@ -334,6 +362,7 @@ Pip tucks the nut in on the left.
   Next: apple, berry, corn, nut, pea, seed x4
   Spill risk: left 2 in 6, right safe
 Mabel, your pick? (FOOD left, FOOD right, home)
+> ar
 Mabel tucks the apple in on the right.
 
   Pip         (? ? ? nut =^.^= apple ? ?)
@@ -346,6 +375,7 @@ Mabel tucks the apple in on the right.
   Next: apple, berry, corn, nut, pea, seed x4
   Spill risk: left safe, right safe
 Gus, your pick? (FOOD left, FOOD right, home)
+> bl
 Gus tucks the berry in on the left.
 
   Pip             (? ? ? nut =^.^= apple ? ?)
@@ -358,6 +388,7 @@ Gus tucks the berry in on the left.
   Next: apple, berry, corn, nut, pea, seed x4
   Spill risk: left 1 in 6, right safe
 Tilly, your pick? (FOOD left, FOOD right, home)
+> al
 Tilly tucks the apple in on the left.
   Tilly's cheeks wobble: a roll of 4 against a strain of 1. They hold.
 
@@ -371,6 +402,7 @@ Tilly tucks the apple in on the left.
   Next: apple, berry, corn, nut, pea, seed x4
   Spill risk: left 1 in 6, right safe
 Pip, your pick? (FOOD left, FOOD right, home)
+> bl
 Pip tucks the berry in on the left.
   Pip's cheeks wobble: a roll of 1 against a strain of 1. Splutter!
   The berry pops out of Pip's left cheek.
@@ -385,6 +417,7 @@ Pip tucks the berry in on the left.
   Next: apple, berry, corn, nut, pea, seed x4
   Spilled: berry
 Mabel, grab one for free? (FOOD left, FOOD right, pass)
+> bl
 Mabel grabs the spilled berry, and tucks it in on the left!
 
   Pip                     (? ? ? nut =^.^= apple ? ?)
@@ -397,6 +430,7 @@ Mabel grabs the spilled berry, and tucks it in on the left!
   Next: apple, berry, corn, nut, pea, seed x4
   Spill risk: left 3 in 6, right 1 in 6
 Mabel, your pick? (FOOD left, FOOD right, home)
+> br
 Mabel tucks the berry in on the right.
   Mabel's cheeks wobble: a roll of 6 against a strain of 1. They hold.
 
@@ -410,6 +444,7 @@ Mabel tucks the berry in on the right.
   Next: apple, berry, corn, nut, pea, seed x4
   Spill risk: left 1 in 6, right safe
 Gus, your pick? (FOOD left, FOOD right, home)
+> pl
 Gus tucks the pea in on the left.
   Gus's cheeks wobble: a roll of 1 against a strain of 1. Splutter!
   The pea pops out of Gus's left cheek.
@@ -424,6 +459,7 @@ Gus tucks the pea in on the left.
   Next: apple, berry, corn, nut, pea, seed x4
   Spilled: pea
 Tilly, grab one for free? (FOOD left, FOOD right, pass)
+> pass
 
   Pip   (apple corn nut nut =^.^= apple pea pea)
   Mabel      (? ? ? ? berry =o.o= berry ? ? ?)
@@ -435,6 +471,7 @@ Tilly, grab one for free? (FOOD left, FOOD right, pass)
   Next: apple, berry, corn, nut, pea, seed x4
   Spilled: pea
 Pip, grab one for free? (FOOD left, FOOD right, pass)
+> pl
 Pip grabs the spilled pea, and tucks it in on the left!
 
 --- Trip 1 of 1, dish 5 of 6 ---
@@ -449,6 +486,7 @@ Pip grabs the spilled pea, and tucks it in on the left!
   Next: apple, berry, corn x2, nut x2, pea x3
   Spill risk: left 3 in 6, right 1 in 6
 Pip, your pick? (FOOD left, FOOD right, home)
+> cr
 Pip tucks the corn in on the right.
   Pip's cheeks wobble: a roll of 5 against a strain of 1. They hold.
 
@@ -462,6 +500,7 @@ Pip tucks the corn in on the right.
   Next: apple, berry, corn x2, nut x2, pea x3
   Spill risk: left 2 in 6, right 2 in 6
 Mabel, your pick? (FOOD left, FOOD right, home)
+> bl
 Mabel tucks the berry in on the left.
   Mabel's cheeks wobble: a roll of 2 against a strain of 2. Splutter!
   The berry pops out of Mabel's left cheek.
@@ -477,6 +516,7 @@ Mabel tucks the berry in on the left.
   Next: apple, berry, corn x2, nut x2, pea x3
   Spilled: berry x2
 Gus, grab one for free? (FOOD left, FOOD right, pass)
+> bl
 Gus grabs the spilled berry, and tucks it in on the left!
 
   Pip                 (? ? ? ? pea =o.o= corn ? ? ?)
@@ -489,6 +529,7 @@ Gus grabs the spilled berry, and tucks it in on the left!
   Next: apple, berry, corn x2, nut x2, pea x3
   Spilled: berry
 Tilly, grab one for free? (FOOD left, FOOD right, pass)
+> pass
 
   Pip   (apple corn nut nut pea =o.o= corn apple pea pea)
   Mabel            (? ? ? berry =^.^= berry ? ? ?)
@@ -500,6 +541,7 @@ Tilly, grab one for free? (FOOD left, FOOD right, pass)
   Next: apple, berry, corn x2, nut x2, pea x3
   Spilled: berry
 Pip, grab one for free? (FOOD left, FOOD right, pass)
+> pass
 
   Pip                   (? ? ? ? pea =o.o= corn ? ? ?)
   Mabel                 (? ? ? berry =^.^= berry ? ? ?)
@@ -511,6 +553,8 @@ Pip, grab one for free? (FOOD left, FOOD right, pass)
   Next: apple, berry, corn x2, nut x2, pea x3
   Spill risk: left 3 in 6, right 1 in 6
 Gus, your pick? (FOOD left, FOOD right, home)
+> hint
 Hint: berry right (haul 17 to 21)
 Gus, your pick? (FOOD left, FOOD right, home)
+> quit
 You curl up for a nap, and leave the game unfinished.

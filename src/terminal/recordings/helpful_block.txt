@@ -1,3 +1,5 @@
+# A hint goes home rather than risk a block that would help the rival.
+$ tmp/main --hamsters 2 --humans 2 --trips 1 --seed 5804
 TWO FULL CHEEKS  (=^.^=)  seed 5804
 Runs of matching food score, but what goes in last comes out first.
 Type a pick such as "corn left" or "cl", or help for the rules.
@@ -13,6 +15,7 @@ New to this? Try hint, undo and --rivals gentle.
   Next: apple, berry x2, corn, nut
   Spill risk: left safe, right safe
 Pip, your pick? (FOOD left, FOOD right, home)
+> bl
 Pip tucks the berry in on the left.
 
   Pip   (berry =^.^= )
@@ -23,6 +26,7 @@ Pip tucks the berry in on the left.
   Next: apple, berry x2, corn, nut
   Spill risk: left safe, right safe
 Mabel, your pick? (FOOD left, FOOD right, home)
+> bl
 Mabel tucks the berry in on the left.
 
   Pip   (berry =^.^= )
@@ -33,6 +37,7 @@ Mabel tucks the berry in on the left.
   Next: apple, berry x2, corn, nut
   Spill risk: left safe, right safe
 Pip, your pick? (FOOD left, FOOD right, home)
+> al
 Pip tucks the apple in on the left.
 
   Pip   (? apple =^.^= )
@@ -43,6 +48,7 @@ Pip tucks the apple in on the left.
   Next: apple, berry x2, corn, nut
   Spill risk: left safe, right safe
 Mabel, your pick? (FOOD left, FOOD right, home)
+> pl
 Mabel tucks the pea in on the left.
 
 --- Trip 1 of 1, dish 2 of 6 ---
@@ -55,6 +61,7 @@ Mabel tucks the pea in on the left.
   Next: nut, pea x2, seed x2
   Spill risk: left 1 in 6, right safe
 Mabel, your pick? (FOOD left, FOOD right, home)
+> br
 Mabel tucks the berry in on the right.
 
   Pip   (berry apple =^.^= )
@@ -65,6 +72,7 @@ Mabel tucks the berry in on the right.
   Next: nut, pea x2, seed x2
   Spill risk: left 1 in 6, right safe
 Pip, your pick? (FOOD left, FOOD right, home)
+> br
 Pip tucks the berry in on the right.
 
   Pip     (? apple =^.^= berry)
@@ -75,6 +83,7 @@ Pip tucks the berry in on the right.
   Next: nut, pea x2, seed x2
   Spill risk: left safe, right safe
 Mabel, your pick? (FOOD left, FOOD right, home)
+> al
 Mabel tucks the apple in on the left.
 
   Pip   (berry apple =^.^= berry)
@@ -85,6 +94,7 @@ Mabel tucks the apple in on the left.
   Next: nut, pea x2, seed x2
   Spill risk: left safe, right safe
 Pip, your pick? (FOOD left, FOOD right, home)
+> nl
 Pip tucks the nut in on the left.
 
 --- Trip 1 of 1, dish 3 of 6 ---
@@ -97,6 +107,7 @@ Pip tucks the nut in on the left.
   Next: apple, corn x3, seed
   Spill risk: left 1 in 6, right safe
 Pip, your pick? (FOOD left, FOOD right, home)
+> pl
 Pip tucks the pea in on the left.
   Pip's cheeks wobble: a roll of 4 against a strain of 1. They hold.
 
@@ -108,6 +119,7 @@ Pip tucks the pea in on the left.
   Next: apple, corn x3, seed
   Spill risk: left 1 in 6, right safe
 Mabel, your pick? (FOOD left, FOOD right, home)
+> sl
 Mabel tucks the seed in on the left.
   Mabel's cheeks wobble: a roll of 6 against a strain of 1. They hold.
 
@@ -119,6 +131,7 @@ Mabel tucks the seed in on the left.
   Next: apple, corn x3, seed
   Spill risk: left 3 in 6, right safe
 Pip, your pick? (FOOD left, FOOD right, home)
+> nr
 Pip tucks the nut in on the right.
 
   Pip              (? ? ? pea =^.^= nut ?)
@@ -129,6 +142,7 @@ Pip tucks the nut in on the right.
   Next: apple, corn x3, seed
   Spill risk: left 3 in 6, right safe
 Mabel, your pick? (FOOD left, FOOD right, home)
+> pr
 Mabel tucks the pea in on the right.
 
 --- Trip 1 of 1, dish 4 of 6 ---
@@ -141,6 +155,7 @@ Mabel tucks the pea in on the right.
   Next: apple, nut, pea x2, seed
   Spill risk: left 2 in 6, right safe
 Mabel, your pick? (FOOD left, FOOD right, home)
+> cl
 Mabel tucks the corn in on the left.
   Mabel's cheeks wobble: a roll of 2 against a strain of 2. Splutter!
   The corn pops out of Mabel's left cheek.
@@ -153,6 +168,7 @@ Mabel tucks the corn in on the left.
   Next: apple, nut, pea x2, seed
   Spilled: corn
 Pip, grab one for free? (FOOD left, FOOD right, pass)
+> pass
 
   Pip   (berry apple nut pea =^.^= nut berry)
   Mabel          (? ? ? seed =^.^= pea ?)
@@ -162,6 +178,7 @@ Pip, grab one for free? (FOOD left, FOOD right, pass)
   Next: apple, nut, pea x2, seed
   Spill risk: left 2 in 6, right safe
 Pip, your pick? (FOOD left, FOOD right, home)
+> ar
 Pip tucks the apple in on the right.
 
   Pip              (? ? ? pea =^.^= apple ? ?)
@@ -172,6 +189,7 @@ Pip tucks the apple in on the right.
   Next: apple, nut, pea x2, seed
   Spill risk: left 2 in 6, right safe
 Mabel, your pick? (FOOD left, FOOD right, home)
+> sl
 Mabel tucks the seed in on the left.
   Mabel's cheeks wobble: a roll of 3 against a strain of 2. They hold.
 
@@ -183,6 +201,7 @@ Mabel tucks the seed in on the left.
   Next: apple, nut, pea x2, seed
   Spill risk: left 1 in 6, right safe
 Pip, your pick? (FOOD left, FOOD right, home)
+> cl
 Pip tucks the corn in on the left.
   Pip's cheeks wobble: a roll of 4 against a strain of 1. They hold.
 
@@ -196,6 +215,7 @@ Pip tucks the corn in on the left.
   Next: apple, berry, corn, nut x2
   Spill risk: left 3 in 6, right 1 in 6
 Pip, your pick? (FOOD left, FOOD right, home)
+> ar
 Pip tucks the apple in on the right.
   Pip's cheeks wobble: a roll of 1 against a strain of 1. Splutter!
   The corn pops out of Pip's left cheek.
@@ -208,6 +228,7 @@ Pip tucks the apple in on the right.
   Next: apple, berry, corn, nut x2
   Spilled: corn
 Mabel, grab one for free? (FOOD left, FOOD right, pass)
+> pass
 
   Pip                   (? ? ? pea =^.^= apple ? ? ?)
   Mabel (berry pea apple seed seed =O.O= pea berry)
@@ -217,6 +238,7 @@ Mabel, grab one for free? (FOOD left, FOOD right, pass)
   Next: apple, berry, corn, nut x2
   Spill risk: left 4 in 6, right 1 in 6
 Mabel, your pick? (FOOD left, FOOD right, home)
+> pr
 Mabel tucks the pea in on the right.
   Mabel's cheeks wobble: a roll of 1 against a strain of 1. Splutter!
   The seed pops out of Mabel's left cheek.
@@ -229,6 +251,7 @@ Mabel tucks the pea in on the right.
   Next: apple, berry, corn, nut x2
   Spilled: seed
 Pip, grab one for free? (FOOD left, FOOD right, pass)
+> pass
 
   Pip   (berry apple nut pea =^.^= apple apple nut berry)
   Mabel          (? ? ? seed =^.^= pea ? ?)
@@ -238,6 +261,7 @@ Pip, grab one for free? (FOOD left, FOOD right, pass)
   Next: apple, berry, corn, nut x2
   Spill risk: left 1 in 6, right 1 in 6
 Pip, your pick? (FOOD left, FOOD right, home)
+> pl
 Pip tucks the pea in on the left.
   Pip's cheeks wobble: a roll of 1 against a strain of 1. Splutter!
   The pea pops out of Pip's left cheek.
@@ -250,6 +274,7 @@ Pip tucks the pea in on the left.
   Next: apple, berry, corn, nut x2
   Spilled: pea
 Mabel, grab one for free? (FOOD left, FOOD right, pass)
+> pr
 Mabel grabs the spilled pea, and tucks it in on the right!
 
   Pip              (? ? ? pea =^.^= apple ? ? ?)
@@ -260,6 +285,7 @@ Mabel grabs the spilled pea, and tucks it in on the right!
   Next: apple, berry, corn, nut x2
   Spill risk: left 1 in 6, right 1 in 6
 Mabel, your pick? (FOOD left, FOOD right, home)
+> nl
 Mabel tucks the nut in on the left.
   Mabel's cheeks wobble: a roll of 2 against a strain of 1. They hold.
 
@@ -273,6 +299,7 @@ Mabel tucks the nut in on the left.
   Next: the burrow
   Spill risk: left 2 in 6, right 2 in 6
 Mabel, your pick? (FOOD left, FOOD right, home)
+> ar
 Mabel tucks the apple in on the right.
   Mabel's cheeks wobble: a roll of 3 against a strain of 2. They hold.
 
@@ -284,6 +311,7 @@ Mabel tucks the apple in on the right.
   Next: the burrow
   Spill risk: left 1 in 6, right 1 in 6
 Pip, your pick? (FOOD left, FOOD right, home)
+> nr
 Pip tucks the nut in on the right.
   Pip's cheeks wobble: a roll of 2 against a strain of 1. They hold.
 
@@ -295,8 +323,10 @@ Pip tucks the nut in on the right.
   Next: the burrow
   Spill risk: left 3 in 6, right 3 in 6
 Mabel, your pick? (FOOD left, FOOD right, home)
+> hint
 Hint: home
 Mabel, your pick? (FOOD left, FOOD right, home)
+> home
 Mabel scurries home.
 
   Pip   (berry apple nut pea =o.o= nut apple apple nut berry)
@@ -307,6 +337,7 @@ Mabel scurries home.
   Next: the burrow
   Spill risk: left 2 in 6, right 2 in 6
 Pip, your pick? (FOOD left, FOOD right, home)
+> nr
 Pip tucks the nut in on the right.
   Pip's cheeks wobble: a roll of 2 against a strain of 2. Splutter!
   The nut pops out of Pip's right cheek.
@@ -318,12 +349,14 @@ Pip tucks the nut in on the right.
   Unloaded: nothing (0 points)
   Best score in reach: 12
 Pip, unload which cheek? (left, right, FOOD, auto)
+> auto
 Pip unloads: L L L R R R L R
 
   (berry pea apple seed nut =^o^= apple pea pea pea berry)
   Unloaded: nothing (0 points)
   Best score in reach: 18
 Mabel, unload which cheek? (left, right, FOOD, auto)
+> auto
 Mabel unloads: L L L R L R R R L R
 
 === Scores after trip 1 ===

@@ -1,3 +1,5 @@
+# A name ignores case and spaces, and may be shortened. There is a space on each side of PEA.
+$ tmp/main --hamsters 2 --humans 1 --trips 1 --seed 6 --rivals gentle
 TWO FULL CHEEKS  (=^.^=)  seed 6
 Runs of matching food score, but what goes in last comes out first.
 Type a pick such as "corn left" or "cl", or help for the rules.
@@ -13,6 +15,7 @@ New to this? Try hint, undo and --rivals gentle.
   Next: apple, corn, pea x2, seed
   Spill risk: left safe, right safe
 Pip, your pick? (FOOD left, FOOD right, home)
+> apple left
 Pip tucks the apple in on the left.
 Mabel tucks the berry in on the left.
 
@@ -24,6 +27,7 @@ Mabel tucks the berry in on the left.
   Next: apple, corn, pea x2, seed
   Spill risk: left safe, right safe
 Pip, your pick? (FOOD left, FOOD right, home)
+> corn right
 Pip tucks the corn in on the right.
 Mabel tucks the nut in on the right.
 
@@ -38,6 +42,7 @@ Mabel tucks the apple in on the left.
   Next: berry x2, corn, pea, seed
   Spill risk: left safe, right safe
 Pip, your pick? (FOOD left, FOOD right, home)
+> corn left
 Pip tucks the corn in on the left.
 Mabel tucks the pea in on the right.
 
@@ -49,6 +54,7 @@ Mabel tucks the pea in on the right.
   Next: berry x2, corn, pea, seed
   Spill risk: left safe, right safe
 Pip, your pick? (FOOD left, FOOD right, home)
+> pea right
 Pip tucks the pea in on the right.
 
 --- Trip 1 of 1, dish 3 of 6 ---
@@ -61,6 +67,7 @@ Pip tucks the pea in on the right.
   Next: apple, corn x2, nut, seed
   Spill risk: left safe, right safe
 Pip, your pick? (FOOD left, FOOD right, home)
+> corn left
 Pip tucks the corn in on the left.
 Mabel tucks the pea in on the left.
 
@@ -72,6 +79,7 @@ Mabel tucks the pea in on the left.
   Next: apple, corn x2, nut, seed
   Spill risk: left safe, right safe
 Pip, your pick? (FOOD left, FOOD right, home)
+> home
 Pip scurries home.
 Mabel tucks the berry in on the right.
 
@@ -90,18 +98,21 @@ Mabel scurries home.
   Unloaded: nothing (0 points)
   Best score in reach: 8
 Pip, unload which cheek? (left, right, FOOD, auto)
+>  PEA 
 Pip unloads: R
 
   (apple corn corn =^o^= corn)
   Unloaded: pea (1 point)
   Best score in reach: 8
 Pip, unload which cheek? (left, right, FOOD, auto)
+> co
 Pip unloads: L L R
 
   (apple =^o^= )
   Unloaded: pea, corn x3 (7 points)
   Best score in reach: 8
 Pip, unload which cheek? (left, right, FOOD, auto)
+> a
 Pip unloads: L
 Mabel unloads: L L L R R L R R R
 

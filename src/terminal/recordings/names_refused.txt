@@ -1,3 +1,5 @@
+# A name is refused at a pick, with a cheek, or if none is carried.
+$ tmp/main --hamsters 2 --humans 1 --trips 1 --seed 13
 TWO FULL CHEEKS  (=^.^=)  seed 13
 Runs of matching food score, but what goes in last comes out first.
 Type a pick such as "corn left" or "cl", or help for the rules.
@@ -13,8 +15,10 @@ New to this? Try hint, undo and --rivals gentle.
   Next: apple, berry, corn, seed x2
   Spill risk: left safe, right safe
 Pip, your pick? (FOOD left, FOOD right, home)
+> apple
 You're at the dish. Name a food and a cheek, or type home.
 Pip, your pick? (FOOD left, FOOD right, home)
+> apple left
 Pip tucks the apple in on the left.
 Mabel tucks the seed in on the left.
 
@@ -26,6 +30,7 @@ Mabel tucks the seed in on the left.
   Next: apple, berry, corn, seed x2
   Spill risk: left safe, right safe
 Pip, your pick? (FOOD left, FOOD right, home)
+> berry right
 Pip tucks the berry in on the right.
 Mabel tucks the nut in on the left.
 
@@ -40,6 +45,7 @@ Mabel tucks the seed in on the right.
   Next: apple, berry, nut x2, pea
   Spill risk: left safe, right safe
 Pip, your pick? (FOOD left, FOOD right, home)
+> apple left
 Pip tucks the apple in on the left.
 Mabel tucks the seed in on the right.
 
@@ -51,6 +57,7 @@ Mabel tucks the seed in on the right.
   Next: apple, berry, nut x2, pea
   Spill risk: left safe, right safe
 Pip, your pick? (FOOD left, FOOD right, home)
+> berry right
 Pip tucks the berry in on the right.
 
 --- Trip 1 of 1, dish 3 of 6 ---
@@ -63,6 +70,7 @@ Pip tucks the berry in on the right.
   Next: apple, corn x2, pea, seed
   Spill risk: left safe, right safe
 Pip, your pick? (FOOD left, FOOD right, home)
+> apple left
 Pip tucks the apple in on the left.
 Mabel remembers what Pip is saving, and smiles sweetly.
 Mabel tucks the berry in on the left.
@@ -75,6 +83,7 @@ Mabel tucks the berry in on the left.
   Next: apple, corn x2, pea, seed
   Spill risk: left safe, right safe
 Pip, your pick? (FOOD left, FOOD right, home)
+> home
 Pip scurries home.
 Mabel tucks the pea in on the left.
 
@@ -100,20 +109,26 @@ Mabel scurries home.
   Unloaded: nothing (0 points)
   Best score in reach: 9
 Pip, unload which cheek? (left, right, FOOD, auto)
+> seed
 There's no seed in your cheeks.
 Pip, unload which cheek? (left, right, FOOD, auto)
+> berry right
 You're at the burrow. Type left, right, a food or auto.
 Pip, unload which cheek? (left, right, FOOD, auto)
+> berries
 That isn't a command. Type help to list them.
 Pip, unload which cheek? (left, right, FOOD, auto)
+> berry
 Pip unloads: R R
 
   (apple apple apple =^o^= )
   Unloaded: berry x2 (3 points)
   Best score in reach: 9
 Pip, unload which cheek? (left, right, FOOD, auto)
+> berry
 There's no berry in your cheeks.
 Pip, unload which cheek? (left, right, FOOD, auto)
+> apple
 Pip unloads: L L L
 Mabel unloads: L L L R L L R R R R
 

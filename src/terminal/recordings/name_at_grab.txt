@@ -1,3 +1,5 @@
+# A name alone doesn't grab.
+$ tmp/main --hamsters 2 --humans 1 --trips 1 --seed 12
 TWO FULL CHEEKS  (=^.^=)  seed 12
 Runs of matching food score, but what goes in last comes out first.
 Type a pick such as "corn left" or "cl", or help for the rules.
@@ -13,6 +15,7 @@ New to this? Try hint, undo and --rivals gentle.
   Next: apple x2, corn, pea, seed
   Spill risk: left safe, right safe
 Pip, your pick? (FOOD left, FOOD right, home)
+> corn left
 Pip tucks the corn in on the left.
 Mabel tucks the corn in on the left.
 
@@ -24,6 +27,7 @@ Mabel tucks the corn in on the left.
   Next: apple x2, corn, pea, seed
   Spill risk: left safe, right safe
 Pip, your pick? (FOOD left, FOOD right, home)
+> nut right
 Pip tucks the nut in on the right.
 Mabel tucks the seed in on the left.
 
@@ -38,6 +42,7 @@ Mabel tucks the corn in on the right.
   Next: berry, nut, pea x3
   Spill risk: left safe, right safe
 Pip, your pick? (FOOD left, FOOD right, home)
+> apple left
 Pip tucks the apple in on the left.
 Mabel tucks the seed in on the left.
 
@@ -49,6 +54,7 @@ Mabel tucks the seed in on the left.
   Next: berry, nut, pea x3
   Spill risk: left safe, right safe
 Pip, your pick? (FOOD left, FOOD right, home)
+> apple right
 Pip tucks the apple in on the right.
 
 --- Trip 1 of 1, dish 3 of 6 ---
@@ -61,6 +67,7 @@ Pip tucks the apple in on the right.
   Next: berry x2, corn, pea, seed
   Spill risk: left safe, right safe
 Pip, your pick? (FOOD left, FOOD right, home)
+> berry left
 Pip tucks the berry in on the left.
 Mabel tucks the pea in on the left.
   Mabel's cheeks wobble: a roll of 1 against a strain of 1. Splutter!
@@ -74,8 +81,10 @@ Mabel tucks the pea in on the left.
   Next: berry x2, corn, pea, seed
   Spilled: pea
 Pip, grab one for free? (FOOD left, FOOD right, pass)
+> nut
 There's a spill. Name a spilled food and a cheek, or type pass.
 Pip, grab one for free? (FOOD left, FOOD right, pass)
+> pass
 
   Pip   (corn apple berry =^.^= apple nut)
   Mabel         (? ? seed =^.^= corn)
@@ -85,4 +94,5 @@ Pip, grab one for free? (FOOD left, FOOD right, pass)
   Next: berry x2, corn, pea, seed
   Spill risk: left safe, right safe
 Pip, your pick? (FOOD left, FOOD right, home)
+> quit
 You curl up for a nap, and leave the game unfinished.

@@ -1,3 +1,5 @@
+# A hint grabs the spilled morsel that the next picker needs.
+$ tmp/main --hamsters 3 --humans 3 --trips 1 --seed 471
 TWO FULL CHEEKS  (=^.^=)  seed 471
 Runs of matching food score, but what goes in last comes out first.
 Type a pick such as "corn left" or "cl", or help for the rules.
@@ -14,6 +16,7 @@ New to this? Try hint, undo and --rivals gentle.
   Next: apple x3, berry x2, corn, pea
   Spill risk: left safe, right safe
 Pip, your pick? (FOOD left, FOOD right, home)
+> al
 Pip tucks the apple in on the left.
 
   Pip   (apple =^.^= )
@@ -25,6 +28,7 @@ Pip tucks the apple in on the left.
   Next: apple x3, berry x2, corn, pea
   Spill risk: left safe, right safe
 Mabel, your pick? (FOOD left, FOOD right, home)
+> bl
 Mabel tucks the berry in on the left.
 
   Pip   (apple =^.^= )
@@ -36,6 +40,7 @@ Mabel tucks the berry in on the left.
   Next: apple x3, berry x2, corn, pea
   Spill risk: left safe, right safe
 Gus, your pick? (FOOD left, FOOD right, home)
+> cl
 Gus tucks the corn in on the left.
 
   Pip   (apple =^.^= )
@@ -47,6 +52,7 @@ Gus tucks the corn in on the left.
   Next: apple x3, berry x2, corn, pea
   Spill risk: left safe, right safe
 Pip, your pick? (FOOD left, FOOD right, home)
+> pl
 Pip tucks the pea in on the left.
 
   Pip   (? pea =^.^= )
@@ -58,6 +64,7 @@ Pip tucks the pea in on the left.
   Next: apple x3, berry x2, corn, pea
   Spill risk: left safe, right safe
 Mabel, your pick? (FOOD left, FOOD right, home)
+> pl
 Mabel tucks the pea in on the left.
 
   Pip   (? pea =^.^= )
@@ -69,6 +76,7 @@ Mabel tucks the pea in on the left.
   Next: apple x3, berry x2, corn, pea
   Spill risk: left safe, right safe
 Gus, your pick? (FOOD left, FOOD right, home)
+> nl
 Gus tucks the nut in on the left.
 
 --- Trip 1 of 1, dish 2 of 6 ---
@@ -82,6 +90,7 @@ Gus tucks the nut in on the left.
   Next: apple, berry, corn, pea x3, seed
   Spill risk: left 1 in 6, right safe
 Mabel, your pick? (FOOD left, FOOD right, home)
+> br
 Mabel tucks the berry in on the right.
 
   Pip      (? pea =^.^= )
@@ -93,6 +102,7 @@ Mabel tucks the berry in on the right.
   Next: apple, berry, corn, pea x3, seed
   Spill risk: left 1 in 6, right safe
 Gus, your pick? (FOOD left, FOOD right, home)
+> al
 Gus tucks the apple in on the left.
   Gus's cheeks wobble: a roll of 3 against a strain of 1. They hold.
 
@@ -105,6 +115,7 @@ Gus tucks the apple in on the left.
   Next: apple, berry, corn, pea x3, seed
   Spill risk: left 1 in 6, right safe
 Pip, your pick? (FOOD left, FOOD right, home)
+> ar
 Pip tucks the apple in on the right.
 
   Pip       (? pea =^.^= apple)
@@ -116,6 +127,7 @@ Pip tucks the apple in on the right.
   Next: apple, berry, corn, pea x3, seed
   Spill risk: left safe, right safe
 Mabel, your pick? (FOOD left, FOOD right, home)
+> br
 Mabel tucks the berry in on the right.
 
   Pip            (? pea =^.^= apple)
@@ -127,6 +139,7 @@ Mabel tucks the berry in on the right.
   Next: apple, berry, corn, pea x3, seed
   Spill risk: left 2 in 6, right safe
 Gus, your pick? (FOOD left, FOOD right, home)
+> al
 Gus tucks the apple in on the left.
   Gus's cheeks wobble: a roll of 2 against a strain of 2. Splutter!
   The apple pops out of Gus's left cheek.
@@ -141,6 +154,7 @@ Gus tucks the apple in on the left.
   Next: apple, berry, corn, pea x3, seed
   Spilled: apple x2
 Pip, grab one for free? (FOOD left, FOOD right, pass)
+> ar
 Pip grabs the spilled apple, and tucks it in on the right!
 
   Pip       (? pea =^.^= apple ?)
@@ -152,6 +166,8 @@ Pip grabs the spilled apple, and tucks it in on the right!
   Next: apple, berry, corn, pea x3, seed
   Spilled: apple
 Mabel, grab one for free? (FOOD left, FOOD right, pass)
+> hint
 Hint: apple left (haul 7 to 8), to block Pip
 Mabel, grab one for free? (FOOD left, FOOD right, pass)
+> quit
 You curl up for a nap, and leave the game unfinished.

@@ -261,6 +261,13 @@ test "options outside their ranges are refused" with scenarios {
   })
 }
 
+test "there can't be more people than hamsters" with scenarios {
+  with_game(() => {
+    refused = run_command("--hamsters 2 --humans 3")
+    expect refused.exit_code == 2 and refused.stdout == "" and refused.stderr.contains("humans")
+  })
+}
+
 test "rivals are sharp by default, and can only be sharp or gentle" with scenarios {
   with_game(() => {
     watched = "--seed 5 --humans 0 --trips 1"

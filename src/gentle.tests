@@ -1,4 +1,4 @@
-import ./reader { haul }
+import ./terminal/reader { haul }
 
 type Mouthful = List<Food> where it.size <= 6
 type Helping = List<Food> where 1 <= it.size <= 9

@@ -1,7 +1,6 @@
-import random
 import ./game { HamsterCount }
 import ./sight { look }
-import ./wild { wild_move }
+import ./players { play_wildly }
 
 // Each pick takes the first morsel in the dish, and tucks it in on the next of these sides.
 fn board_after(sides: [Side], open_cheeks: Bool = false, seed: Int = 1) -> Text {
@@ -73,13 +72,12 @@ test "the board shows a person each morsel that the computer would see" (
   hamsters: HamsterCount,
   seed: Int,
 ) {
-  var game = Game(hamsters, 2, seed), rng = random.stream(seed, 1)
-  while game.turn() is some(turn) {
+  play_wildly(Game(hamsters, 2, seed), seed, (game, _) => {
+    turn = game.turn() else return
     sight = look(game)
     lines = draw(game, turn, open_cheeks: false).lines()
     label = if turn.task is :grab(_) { "Spilled" } else { "Dish" }
     expect sight.offered.is_empty() or lines.has("  {label}: {runs(sight.offered)}")
     expect sight.next_dish.is_empty() or lines.has("  Next: {runs(sight.next_dish)}")
-    _ = game.play(wild_move(edit rng)) catch _ { continue }
-  }
+  })
 }

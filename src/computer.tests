@@ -1,5 +1,6 @@
 import random { Rng }
 import ./game { Game, HamsterCount, Task, Turn }
+import ./players { play_out }
 import ./rival { haul_after }
 import ./sight { look }
 
@@ -109,12 +110,14 @@ test "a hamster whose spite is only enough to break ties never gloats" (
   hamsters: HamsterCount,
   seed: Int,
 ) {
-  var game = Game(hamsters, 1, seed), memory = Memory(hamsters)
-  while game.turn() is some(turn) and turn.task is not :unload {
-    decision = choose(look(game), memory.cheeks, Character { ..cast[turn.seat], spite: 0.000_001 })
+  _ = play_out(Game(hamsters, 1, seed), (game, memory) => {
+    sight = look(game)
+    if sight.task is :unload { return :unload_best }
+
+    decision = choose(sight, memory.cheeks, Character { ..cast[sight.seat], spite: 0.000_001 })
     expect decision.thwarted is none
-    memory.watch(game.play(decision.move))
-  }
+    decision.move
+  })
 }
 
 fn draw_foods(edit rng: Rng, count: Size) -> List<Food> {
@@ -164,18 +167,18 @@ test "it doesn't pay to take a morsel that a rival's two picks can do as well wi
 // Calls `check` at each pick and grab of a trip. Half the moves are tucks at random, so there are
 // many spills.
 fn for_each_turn(hamsters: HamsterCount, seed: Int, check: fn(Game, Sight, [Cheeks])) {
-  var game = Game(hamsters, 1, seed), memory = Memory(hamsters), rng = random.stream(seed, 1)
-  while game.turn() is some(turn) and turn.task is not :unload {
+  var rng = random.stream(seed, 1)
+  _ = play_out(Game(hamsters, 1, seed), (game, memory) => {
     sight = look(game)
+    if sight.task is :unload { return :unload_best }
+
     check(game, sight, memory.cheeks)
-    move: Move = if rng.chance(0.5) {
+    if rng.chance(0.5) {
       :tuck(sight.offered[rng.below(sight.offered.size)], Side.all[rng.below(2)])
     } else {
       decide(sight, memory).move
     }
-
-    memory.watch(game.play(move))
-  }
+  })
 }
 
 test "it gives up points only for a block that leaves the rival worse off" (
@@ -289,14 +292,14 @@ test "a sharp hamster that passes never goes home as its next move" (
   hamsters: HamsterCount,
   seed: Int,
 ) {
-  var game = Game(hamsters, 2, seed), memory = Memory(hamsters)
   var has_passed = List.filled(hamsters, false)
-  while game.turn() is some(turn) {
-    move = decide(look(game), memory).move
-    expect not (has_passed[turn.seat] and move == :go_home)
-    has_passed[turn.seat] = move == :pass
-    memory.watch(game.play(move))
-  }
+  _ = play_out(Game(hamsters, 2, seed), (game, memory) => {
+    sight = look(game)
+    move = decide(sight, memory).move
+    expect not (has_passed[sight.seat] and move == :go_home)
+    has_passed[sight.seat] = move == :pass
+    move
+  })
 }
 
 // Gives the move of each seat's own character, when it holds `mine` and its one rival holds
@@ -347,32 +350,21 @@ test "a gentle hamster with no room goes home or passes" {
   expect choose_gently(Sight { seat: 0, task: :grab(0), offered: [:corn] }, full).move == :pass
 }
 
-// Plays a game to its end, which fails if a move is refused. `first_seat` may overrule the computer
-// on that seat's picks.
-fn play_out(edit game: Game, first_seat: fn(Cheeks, [Food]) -> Move?) {
-  var memory = Memory(game.cage.hamsters.size)
-  while game.turn() is some(turn) {
-    own = if turn is Turn { seat: 0, task: :pick(dish) } {
-      first_seat(memory.cheeks[0], game.cage.dishes[dish])
-    } else {
-      none
-    }
-
-    memory.watch(game.play(own else decide(look(game), memory).move))
-  }
-}
-
 test "its moves are never refused" {
-  var game = Game(each(2..5), 2, seed: each(0..8))
-  play_out(edit game, (_, _) => none)
-  expect game.cage.hamsters.all(hamster => hamster.points() > 0)
+  ended = play_out(
+    Game(each(2..5), 2, seed: each(0..8)),
+    (game, memory) => decide(look(game), memory).move,
+  )
+  expect ended.cage.hamsters.all(hamster => hamster.points() > 0)
 }
 
 test "it beats a player who fills their cheeks evenly with whatever comes first" {
-  var game = Game(2, 3, seed: each(0..10))
-  play_out(edit game, (cheeks, dish) => {
-    if cheeks.size() >= 8 { :go_home } else { :tuck(dish[0], Side.all[cheeks.size() % 2]) }
+  ended = play_out(Game(2, 3, seed: each(0..10)), (game, memory) => {
+    some(Turn { seat: 0, task: :pick(dish) }) =
+      game.turn() else return decide(look(game), memory).move
+    carried = memory.cheeks[0].size()
+    if carried >= 8 { :go_home } else { :tuck(game.cage.dishes[dish][0], Side.all[carried % 2]) }
   })
 
-  expect game.leaders() == [1]
+  expect ended.leaders() == [1]
 }

@@ -1,4 +1,4 @@
-import ./wild { wild_move }
+import ./players { wild_move }
 
 // A game in which every dish has plenty of corn and peas, and nothing else.
 fn simple_game(hamsters: HamsterCount = 2, trips: TripCount = 1, seed: Int = 1) -> Game {

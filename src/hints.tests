@@ -1,7 +1,6 @@
-import random
 import ./game { Game, HamsterCount }
 import ./sight { look }
-import ./wild { wild_move }
+import ./players { play_wildly }
 
 test "at the burrow, a hint carries on the run that was started by hand" {
   var memory = Memory(2)
@@ -15,8 +14,8 @@ test "a hint can always be played, and at the burrow it's the first step of auto
   hamsters: HamsterCount,
   seed: Int,
 ) {
-  var game = Game(hamsters, 1, seed), memory = Memory(hamsters), rng = random.stream(seed, 1)
-  while game.turn() is some(turn) {
+  play_wildly(Game(hamsters, 1, seed), seed, (game, memory) => {
+    turn = game.turn() else return
     hint = suggest(look(game), memory, game.cage.hamsters[turn.seat].burrow[0])
     var followed = copy game, automatic = copy game
     expect followed.play(hint.move) succeeds
@@ -24,7 +23,5 @@ test "a hint can always be played, and at the burrow it's the first step of auto
       expect automatic.play(:unload_best)[0] is :unloaded(_, order)
         and hint.move == :unload(order[0])
     }
-
-    memory.watch(game.play(wild_move(edit rng)) catch _ { continue })
-  }
+  })
 }

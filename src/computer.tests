@@ -1,14 +1,11 @@
 import random { Rng }
+import ./drawn { Helping, Mouthful, PicksLeft }
 import ./game { Game, HamsterCount, Task, Turn }
 import ./players { play_out }
 import ./rival { haul_after }
 import ./sight { look }
 
 const mabel = cast[1]
-
-type Mouthful = List<Food> where it.size <= 7
-type Helping = List<Food> where 1 <= it.size <= 9
-type PicksLeft = Size where it < 12
 
 test "it adds to its own run" {
   sight = Sight { seat: 1, task: :pick(0), offered: [:apple, :corn, :pea] }

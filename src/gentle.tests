@@ -1,7 +1,5 @@
-import ./terminal/reader { haul }
-
-type Mouthful = List<Food> where it.size <= 6
-type Helping = List<Food> where 1 <= it.size <= 9
+import ./drawn { Helping, Mouthful }
+import ./every_order { haul }
 
 test "it takes the largest haul, even at a strain of 1" {
   // On the right, the pea would cut a corn off from the other two.
@@ -28,7 +26,7 @@ fn plain_choice(left: [Food], right: [Food], offered: [Food]) -> Tuck? {
     ] {
       gap = lefts.size - rights.size
       if [lefts.size - 4, rights.size - 4, gap - 2, -gap - 2].sum(excess => max(excess, 0)) <= 1 {
-        tucks.push(Tuck { food, side, haul: haul(names(lefts), names(rights)) })
+        tucks.push(Tuck { food, side, haul: haul(lefts, rights) })
       }
     }
   }
@@ -39,8 +37,6 @@ fn plain_choice(left: [Food], right: [Food], offered: [Food]) -> Tuck? {
   if tucks.any(tuck => tuck.side == favored) { tucks.retain(tuck => tuck.side == favored) }
   tucks.min_by(tuck => "{tuck.food.name}")
 }
-
-fn names(cheek: [Food]) -> List<Text> { cheek.map(food => "{food.name}") }
 
 test "it agrees with a plain reading of the rule" (
   left: Mouthful,

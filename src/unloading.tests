@@ -1,7 +1,5 @@
+import ./drawn { Mouthful }
 import ./foods { score }
-
-// Short enough to try every order.
-type Mouthful = List<Food> where it.size <= 6
 
 fn best_of_every_order(pile: List<Food>, left: [Food], right: [Food]) -> Int {
   var best = score(pile)

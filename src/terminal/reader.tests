@@ -1,5 +1,6 @@
 // Follows a game from its printed lines alone, as a person would, and checks every picture, risk
 // and score against what the earlier lines have told. It uses none of the game's code.
+import ../every_order { haul }
 
 const names: List<Text> = ["Pip", "Mabel", "Gus", "Tilly"]
 
@@ -37,18 +38,6 @@ pub fn check_transcript(transcript: Str, hamsters: Size, open_cheeks: Bool) {
   for seat, player in players {
     expect verdict.contains(names[seat]) == players.all(rival => rival.total <= player.total)
   }
-}
-
-// Tries every order of unloading, after a run of `length` morsels of `running`.
-pub fn haul(left: [Text], right: [Text], running: Str = "", length: Int = 0) -> Int {
-  var most = 0
-  for (cheek, other) in [(left, right), (right, left)] {
-    food = cheek.last() else continue
-    place = if food == running { length + 1 } else { 1 }
-    most = max(most, place + haul(cheek[..cheek.size - 1], other, food, place))
-  }
-
-  most
 }
 
 // The seat that the next question is put to.

@@ -76,8 +76,8 @@ test "the board shows a person each morsel that the computer would see" (
     turn = game.turn() else return
     sight = look(game)
     lines = draw(game, turn, open_cheeks: false).lines()
-    label = if turn.task is :grab(_) { "Spilled" } else { "Dish" }
-    expect sight.offered.is_empty() or lines.has("  {label}: {runs(sight.offered)}")
+    expect sight.dish.is_empty() or lines.has("  Dish: {runs(sight.dish)}")
+    expect sight.spilled.is_empty() or lines.has("  Spilled: {runs(sight.spilled)}")
     expect sight.next_dish.is_empty() or lines.has("  Next: {runs(sight.next_dish)}")
   })
 }

@@ -35,7 +35,7 @@ spec fn is_gentle(decision: Decision, sight: Sight, mine: Cheeks) -> Bool {
   decision.thwarted is none
     and if sight.task is :unload {
       decision.move == :unload_best
-    } else if gentle.best_tuck(mine, sight.offered) is some(best) {
+    } else if gentle.best_tuck(mine, sight.offered()) is some(best) {
       decision.move == :tuck(best.food, best.side)
     } else {
       decision.move is :go_home | :pass
@@ -49,7 +49,7 @@ spec fn has_room(cheeks: Cheeks) -> Bool {
 
 // A hamster passes only to save room for a safe pick, and doesn't go home while it could make one.
 spec fn wastes_no_room(move: Move, sight: Sight, mine: Cheeks) -> Bool {
-  sight.offered.is_empty() or match move {
+  sight.offered().is_empty() or match move {
     :pass => sight.picks_left > 0 and has_room(mine)
     :go_home => not has_room(mine)
     else => true
@@ -84,7 +84,7 @@ fn go_without(task: Task) -> Decision {
 }
 
 fn choose_gently(sight: Sight, mine: Cheeks) -> Decision {
-  best = gentle.best_tuck(mine, sight.offered) else return go_without(sight.task)
+  best = gentle.best_tuck(mine, sight.offered()) else return go_without(sight.task)
   Decision { move: :tuck(best.food, best.side) }
 }
 
@@ -148,18 +148,18 @@ spec fn is_free(sight: Sight, mine: Cheeks) -> Bool {
 fn own_choices(sight: Sight, mine: Cheeks, caution: F64) -> List<Choice> {
   proved require mine.size() <= most_morsels
   claim never panics except ["deep recursion"]
-  claim every choice in result { sight.offered.has(choice.food) }
-  claim if is_free(sight, mine) and not sight.offered.is_empty() { wants_any(result) }
+  claim every choice in result { sight.offered().has(choice.food) }
+  claim if is_free(sight, mine) and not sight.offered().is_empty() { wants_any(result) }
 
   threshold = if is_saving_room(sight, mine) { worth_of_room } else { 0.0 }
   var choices = List<Choice>()
   for at, food in Food.all {
-    invariant if is_free(sight, mine) and any seen in Food.all[..at] { sight.offered.has(seen) } {
+    invariant if is_free(sight, mine) and any seen in Food.all[..at] { sight.offered().has(seen) } {
       wants_any(choices)
     }
 
-    if not sight.offered.has(food) { continue }
-    rest = without(sight.offered, food)
+    if not sight.offered().has(food) { continue }
+    rest = without(sight.offered(), food)
     for tried, side in Side.all {
       invariant if is_free(sight, mine) and any done in Side.all[..tried] {
         sight.task is :grab(_) or mine.with_morsel(done, food).are_comfortable()
@@ -233,7 +233,9 @@ fn appetite(cheeks: Cheeks, food: Food, is_grab: Bool = false) -> F64 {
 fn promise(cheeks: Cheeks, sight: Sight, rest: [Food]) -> F64 {
   if sight.picks_left == 0 { return 0.0 }
 
-  in_sight = if sight.waiting.has(sight.seat) { rest + sight.next_dish } else { sight.next_dish }
+  // What's left on offer counts only between the hamster's two picks at a dish, and not at a grab.
+  picks_again = sight.task is :pick(_) and sight.pickers.has(sight.seat)
+  in_sight = if picks_again { rest + sight.next_dish } else { sight.next_dish }
   var total = 0.0
   for food in Food.all {
     seen = min(in_sight.count(morsel => morsel == food), 2)
@@ -287,13 +289,12 @@ spec fn are_plans_for(plans: [Plan], choices: [Choice], seat: Seat, hamsters: In
 
 // Estimates, for each food, the points that this rival loses if a morsel of it is gone for good.
 fn rough_losses(sight: Sight, rival: Seat, cheeks: Cheeks) -> List<F64> {
-  turns = sight.waiting.count(seat => seat == rival)
-  now = losses_from(sight.offered, cheeks, turns, is_grab: sight.task is :grab(_))
-  picks = sight.pickers.count(seat => seat == rival)
-  later = losses_from(sight.whole_dish, cheeks, picks, is_grab: false)
+  grabs = sight.grabbers.count(seat => seat == rival)
+  at_grab = losses_from(sight.spilled, cheeks, grabs, is_grab: true)
+  at_picks = losses_from(sight.dish, cheeks, sight.picks_for(rival), is_grab: false)
 
   // A rival who could grab the morsel or pick it only loses it once.
-  Food.all.map(food => max(now[Int(food)], later[Int(food)]))
+  Food.all.map(food => max(at_grab[Int(food)], at_picks[Int(food)]))
 }
 
 fn losses_from(morsels: [Food], cheeks: Cheeks, turns: Size, is_grab: Bool) -> List<F64> {

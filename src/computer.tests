@@ -3,18 +3,18 @@ import ./drawn { Helping, Mouthful, PicksLeft }
 import ./game { Game, HamsterCount, Task, Turn }
 import ./players { play_out }
 import ./rival { haul_after }
-import ./sight { look }
+import ./sight { look, offering }
 
 const mabel = cast[1]
 
 test "it adds to its own run" {
-  sight = Sight { seat: 1, task: :pick(0), offered: [:apple, :corn, :pea] }
+  sight = Sight { seat: 1, task: :pick(0), dish: [:apple, :corn, :pea] }
   expect choose(sight, [Cheeks(), Cheeks([:corn])], mabel).move is :tuck(:corn, _)
 }
 
 test "it takes the morsel that would have joined a rival's run, even a buried one" {
   remembered = [Cheeks([:corn, :corn], [:corn, :nut]), Cheeks([:pea])]
-  sight = Sight { seat: 1, task: :pick(0), offered: [:apple, :corn, :pea], waiting: [0] }
+  sight = Sight { seat: 1, task: :pick(0), dish: [:apple, :corn, :pea], pickers: [0] }
   decision = choose(sight, remembered, cast[each(0..4)])
   expect decision.move is :tuck(:corn, _) and decision.thwarted == 0
 }
@@ -24,7 +24,7 @@ test "it grabs a spilled morsel that would have joined the next grabber's run" {
     Cheeks([:berry, :nut, :nut, :apple], [:berry, :berry]),
     Cheeks([:corn, :seed, :nut], [:corn, :corn, :corn]),
   ]
-  sight = Sight { seat: 0, task: :grab(0), offered: [:corn], waiting: [1], picks_left: 6 }
+  sight = offering(:grab(0), [:corn], waiting: [1], picks_left: 6)
   decision = choose(sight, remembered, cast[each(0..4)])
   expect decision.move is :tuck(:corn, _) and decision.thwarted == 1
 }
@@ -34,37 +34,36 @@ test "it grabs what a picker needs, unless the dish has another" {
   sight = Sight {
     seat: 0,
     task: :grab(0),
-    offered: [:corn],
-    picks_left: 10,
-    whole_dish: [:corn, :nut],
+    dish: [:corn, :nut],
     pickers: [1],
+    spilled: [:corn],
+    picks_left: 10,
   }
 
   character = cast[each(0..4)]
   decision = choose(sight, remembered, character)
   expect decision.move is :tuck(:corn, _) and decision.thwarted == 1
-  expect choose(Sight { ..sight, whole_dish: [:corn, :corn, :nut] }, remembered, character).move
-    == :pass
+  expect choose(Sight { ..sight, dish: [:corn, :corn, :nut] }, remembered, character).move == :pass
 }
 
 test "it knows that a rival's grab is safe, however strained their cheeks are" {
   remembered = [Cheeks([:pea]), Cheeks(List.filled(7, Food.corn))]
-  sight = Sight { seat: 0, task: :grab(0), offered: [:corn, :pea], waiting: [1] }
+  sight = offering(:grab(0), [:corn, :pea], waiting: [1])
   expect choose(sight, remembered, cast[each(0..4)]).move is :tuck(:corn, _)
 }
 
 test "it risks a spill to spoil a rival's long run, where it would otherwise go home" {
   mine = Cheeks([:apple, :pea, :pea, :pea, :pea], [:nut, :seed, :nut, :nut])
   remembered = [mine, Cheeks(List.filled(4, Food.corn), List.filled(3, Food.corn))]
-  sight = Sight { seat: 0, task: :pick(0), offered: [:berry, :corn] }
+  sight = Sight { seat: 0, task: :pick(0), dish: [:berry, :corn] }
   expect choose(sight, remembered, mabel).move == :go_home
 
-  decision = choose(Sight { ..sight, waiting: [1] }, remembered, mabel)
+  decision = choose(Sight { ..sight, pickers: [1] }, remembered, mabel)
   expect decision.move is :tuck(:corn, _) and decision.thwarted == 1
 
   // With one more morsel, she'd hand the corn over half the time, and have more to lose.
   fuller = [mine.with_morsel(:right, :nut), remembered[1]]
-  expect choose(Sight { ..sight, waiting: [1] }, fuller, mabel).move == :go_home
+  expect choose(Sight { ..sight, pickers: [1] }, fuller, mabel).move == :go_home
 }
 
 test "with enough spite, it always takes the one morsel that a rival could safely add to a run" (
@@ -83,7 +82,7 @@ test "with enough spite, it always takes the one morsel that a rival could safel
   if task is :pick(_) and not Cheeks(left, right).has_safe_side() { return }
 
   offered = others.filter(food => food != :corn) + [Food.corn]
-  sight = Sight { seat: 0, task, offered, waiting: [1], picks_left }
+  sight = offering(task, offered, waiting: [1], picks_left)
   decision = choose(sight, [Cheeks(left, right), rival], Character { ..mabel, spite: 1000.0 })
   expect decision.move is :tuck(:corn, _)
 }
@@ -92,9 +91,9 @@ test "it doesn't gloat over a pick that it liked as well as any other" {
   sight = Sight {
     seat: 1,
     task: :pick(0),
-    offered: [:berry, :nut, :seed],
+    dish: [:berry, :nut, :seed],
     next_dish: [:berry, :corn, :corn, :nut, :pea],
-    waiting: [0],
+    pickers: [0],
     picks_left: 10,
   }
 
@@ -130,12 +129,10 @@ test "it never gloats over the move that it would have made anyway" (seed: Int) 
       Cheeks(List.filled(rng.between(1, 3), Food.apple), [:apple]),
       Cheeks(List.filled(rng.between(1, 3), Food.berry), [:berry]),
     ]
+    task: Task = if rng.chance(0.5) { :pick(0) } else { :grab(0) }
     sight = Sight {
-      seat: 0,
-      task: if rng.chance(0.5) { :pick(0) } else { :grab(0) },
-      offered: [:apple, :berry],
+      ..offering(task, [:apple, :berry], waiting: [1, 2]),
       next_dish: draw_foods(edit rng, 7),
-      waiting: [1, 2],
       picks_left: rng.below(12),
     }
 
@@ -153,8 +150,8 @@ test "it doesn't pay to take a morsel that a rival's two picks can do as well wi
   sight = Sight {
     seat: 0,
     task: :pick(0),
-    offered: [:apple, :corn, :corn, :pea, :pea],
-    waiting: [1, 0, 1],
+    dish: [:apple, :corn, :corn, :pea, :pea],
+    pickers: [1, 0, 1],
   }
 
   decision = choose(sight, remembered, Character { ..mabel, spite: 1000.0 })
@@ -171,7 +168,7 @@ fn for_each_turn(hamsters: HamsterCount, seed: Int, check: fn(Game, Sight, [Chee
 
     check(game, sight, memory.cheeks)
     if rng.chance(0.5) {
-      :tuck(sight.offered[rng.below(sight.offered.size)], Side.all[rng.below(2)])
+      :tuck(sight.offered()[rng.below(sight.offered().size)], Side.all[rng.below(2)])
     } else {
       decide(sight, memory).move
     }
@@ -221,7 +218,7 @@ test "with enough spite, it never goes without when it could deny a rival's last
       // A grab costs the rival room, so they'd hardly miss a small one.
       missed = if turns[0].task is :grab(_) { worth_of_room } else { 0.0 }
       undisturbed = haul_after(game, move, rival)
-      for food in sight.offered {
+      for food in sight.offered() {
         for side in Side.all {
           expect not is_more(undisturbed - haul_after(game, :tuck(food, side), rival), missed)
         }
@@ -233,33 +230,30 @@ test "with enough spite, it never goes without when it could deny a rival's last
 test "it doesn't block a rival who has no pick left at this dish" {
   remembered = [Cheeks([:corn, :corn], [:corn]), Cheeks([:pea])]
   decision =
-    choose(Sight { seat: 1, task: :pick(0), offered: [:apple, :corn, :pea] }, remembered, mabel)
+    choose(Sight { seat: 1, task: :pick(0), dish: [:apple, :corn, :pea] }, remembered, mabel)
   expect decision.move is :tuck(:pea, _) and decision.thwarted is none
 }
 
 test "it keeps its cheeks level when that costs nothing" {
-  sight = Sight { seat: 0, task: :pick(0), offered: [:corn] }
+  sight = Sight { seat: 0, task: :pick(0), dish: [:corn] }
   expect choose(sight, [Cheeks([:corn, :corn])], mabel).move == :tuck(:corn, :right)
 }
 
 test "it takes a fine haul home rather than risk it for a scrap" {
   full = List.filled(5, Food.corn)
-  expect choose(
-    Sight { seat: 0, task: :pick(0), offered: [:pea] },
-    [Cheeks(full, full)],
-    mabel,
-  ).move == :go_home
+  expect choose(Sight { seat: 0, task: :pick(0), dish: [:pea] }, [Cheeks(full, full)], mabel).move
+    == :go_home
 }
 
 test "it grabs a morsel that it can use, and saves its room otherwise" {
-  sight = Sight { seat: 0, task: :grab(0), offered: [:pea], picks_left: 10 }
+  sight = offering(:grab(0), [:pea], picks_left: 10)
   expect choose(sight, [Cheeks([:pea])], mabel).move is :tuck(:pea, _)
   expect choose(sight, [Cheeks([:nut])], mabel).move == :pass
 }
 
 test "with no picks left, it grabs a free point however full its cheeks are" {
   mine = Cheeks([:pea, :berry, :seed, :seed, :apple], [:apple, :apple, :apple, :berry])
-  sight = Sight { seat: 0, task: :grab(5), offered: [:nut, :nut], picks_left: 0 }
+  sight = offering(:grab(5), [:nut, :nut], picks_left: 0)
   expect choose(sight, [mine], cast[each(0..4)]).move is :tuck(:nut, _)
 }
 
@@ -279,7 +273,7 @@ test "it never turns down a morsel that can cost it nothing" (
     has_safe_pick
   }
 
-  sight = Sight { seat: 0, task, offered, picks_left }
+  sight = offering(task, offered, picks_left: picks_left)
   if is_free {
     expect choose(sight, [mine], cast[each(0..4)]).move is :tuck(_, _)
   }
@@ -311,7 +305,7 @@ fn moves_by_seat(mine: Cheeks, theirs: Cheeks, offered: List<Food>) -> List<Move
       }
     }
 
-    decide(Sight { seat, task: :pick(0), offered, waiting: [rival] }, memory).move
+    decide(Sight { seat, task: :pick(0), dish: offered, pickers: [rival] }, memory).move
   })
 }
 
@@ -336,15 +330,15 @@ test "a gentle hamster neither blocks nor gloats where a sharp one does both" {
   var memory = Memory(2)
   memory.watch([:picked(0, :corn, :left), :picked(0, :corn, :right), :picked(1, :pea, :left)])
   memory.watch([:picked(0, :corn, :left)])
-  sight = Sight { seat: 1, task: :pick(0), offered: [:corn, :pea], waiting: [0] }
+  sight = Sight { seat: 1, task: :pick(0), dish: [:corn, :pea], pickers: [0] }
   expect decide(sight, memory, :sharp) is Decision { move: :tuck(:corn, _), thwarted: some(0) }
   expect decide(sight, memory, :gentle) == Decision { move: :tuck(:pea, :right) }
 }
 
 test "a gentle hamster with no room goes home or passes" {
   full = Cheeks(List.filled(5, Food.corn), List.filled(4, Food.corn))
-  expect choose_gently(Sight { seat: 0, task: :pick(0), offered: [:corn] }, full).move == :go_home
-  expect choose_gently(Sight { seat: 0, task: :grab(0), offered: [:corn] }, full).move == :pass
+  expect choose_gently(Sight { seat: 0, task: :pick(0), dish: [:corn] }, full).move == :go_home
+  expect choose_gently(offering(:grab(0), [:corn]), full).move == :pass
 }
 
 test "its moves are never refused" {

@@ -15,22 +15,21 @@ pub fn after_move(sight: Sight, remembered: [Cheeks], move: Move, rival: Seat) -
   claim never panics except ["deep recursion"]
 
   theirs = remembered[rival]
-  turns = sight.waiting.count(seat => seat == rival)
-  rest = left_by(move, sight.offered)
-  if sight.task is :grab(_) {
-    picks = sight.pickers.count(seat => seat == rival)
-    return with_grab(
-      theirs,
-      left_by(move, sight.whole_dish),
-      if turns > 0 { rest } else { [] },
-      picks,
-    )
+  dish = left_by(move, sight.dish)
+  picks = sight.picks_for(rival)
+  if sight.task is :pick(_) and move is :tuck(food, side) {
+    // The pick may spill, and then the rival has a grab.
+    return after_roll(remembered[sight.seat].with_morsel(side, food), (_, spilled) => {
+      with_grab(theirs, dish + spilled, spilled, picks)
+    })
   }
 
-  :tuck(food, side) = move else return with_picks(theirs, rest, turns)
-  after_roll(remembered[sight.seat].with_morsel(side, food), (_, spilled) => {
-    with_grab(theirs, rest + spilled, spilled, turns)
-  })
+  with_grab(
+    theirs,
+    dish,
+    if sight.grabbers.has(rival) { left_by(move, sight.spilled) } else { [] },
+    picks,
+  )
 }
 
 fn left_by(move: Move, morsels: [Food]) -> List<Food> {

@@ -3,24 +3,31 @@ import ./cage { Seat }
 import ./foods { Food, sorted, sorting_hides_order }
 import ./game { Game, Move, Task, Turn, dishes_per_trip }
 
-// The morsels are sorted by food, since their order in a dish isn't on show.
+// The morsels are sorted by food, since their order in a dish isn't on show. At the burrow, there's
+// only the seat and the task.
 pub data Sight {
   seat: Seat,
   task: Task,
-  offered: List<Food> = [],
+  dish: List<Food> = [],      // all that's in the dish in play, including what's spilled
+  pickers: List<Seat> = [],   // a seat for each later pick at that dish
+  spilled: List<Food> = [],   // what may be grabbed, which is nothing at a pick
+  grabbers: List<Seat> = [],  // a seat for each later grab at that spill
   next_dish: List<Food> = [],
-  waiting: List<Seat> = [],  // a seat for each turn that's still to come at what's offered
-  picks_left: Size = 0,      // for this hamster, after this turn
-
-  // At a grab, what's offered is only a part of the dish, which has its own turns to come.
-  whole_dish: List<Food> = [],
-  pickers: List<Seat> = [],  // a seat for each pick that's still to come at that dish
+  picks_left: Size = 0,  // this hamster's later picks on the whole trip
 }
+
+// Returns the morsels that may be taken on this turn.
+pub fn Sight.offered(self) -> [Food] {
+  if @task is :grab(_) { @spilled } else { @dish }
+}
+
+// Counts a hamster's later picks at this dish.
+pub fn Sight.picks_for(self, seat: Seat) -> Size { @pickers.count(picker => picker == seat) }
 
 // True if it's plain from the sight alone that this move can be made.
 pub spec fn Sight.invites(self, move: Move) -> Bool {
   match move {
-    :tuck(food, _) => @task is not :unload and @offered.has(food)
+    :tuck(food, _) => @task is not :unload and @offered().has(food)
     :go_home => @task is :pick(_)
     :pass => @task is :grab(_)
     :unload_best => @task is :unload
@@ -37,29 +44,22 @@ pub fn look(game: Game) -> Sight {
   }
 
   Turn { seat, task } = game.turn() else panic("the game isn't over")
-  (offered, next_dish) = match task {
-    :pick(dish) => (sorted(game.cage.dishes[dish]), sorted(game.dish_after(dish) else []))
-    :grab(dish) => (sorted(game.spilled), sorted(game.dish_after(dish) else []))
-    :unload => return Sight { seat, task }
-  }
-
+  :pick(dish) | :grab(dish) = task else return Sight { seat, task }
   later = game.later_turns()
-  var whole_dish = List<Food>(), pickers = List<Seat>()
-  if task is :grab(dish) {
-    whole_dish = sorted(game.cage.dishes[dish])
-    pickers = later.filter(other => other.task == :pick(dish)).map(other => other.seat)
-  }
-
   Sight {
     seat,
     task,
-    offered,
-    next_dish,
-    waiting: later.filter(other => other.task == task).map(other => other.seat),
+    dish: sorted(game.cage.dishes[dish]),
+    pickers: seats_with(later, :pick(dish)),
+    spilled: if task is :grab(_) { sorted(game.spilled) } else { [] },
+    grabbers: seats_with(later, :grab(dish)),
+    next_dish: sorted(game.dish_after(dish) else []),
     picks_left: later.count(other => other.seat == seat and other.task is :pick(_)),
-    whole_dish,
-    pickers,
   }
+}
+
+fn seats_with(turns: [Turn], task: Task) -> List<Seat> {
+  turns.filter(turn => turn.task == task).map(turn => turn.seat)
 }
 
 // True if a player couldn't tell these games apart without remembering what's in the cheeks. They

@@ -2,13 +2,23 @@ import random
 import ./cheeks { Side }
 import ./game { HamsterCount }
 
+// The first seat's turn at a dish that has only these morsels, all on offer. `waiting` has a seat
+// for each later turn of the same kind.
+pub fn offering(task: Task, morsels: [Food], waiting: [Seat] = [], picks_left: Size = 0) -> Sight {
+  if task is :grab(_) {
+    Sight { seat: 0, task, dish: morsels, spilled: morsels, grabbers: waiting, picks_left }
+  } else {
+    Sight { seat: 0, task, dish: morsels, pickers: waiting, picks_left }
+  }
+}
+
 test "it sees this dish, the next one and the order of turns, as a player does" {
   expect look(Game(2, 1, seed: 1)) == Sight {
     seat: 0,
     task: :pick(0),
-    offered: [:apple, :berry, :corn, :corn, :seed],
+    dish: [:apple, :berry, :corn, :corn, :seed],
+    pickers: [1, 0, 1],
     next_dish: [:apple, :corn, :pea, :pea, :pea],
-    waiting: [1, 0, 1],
     picks_left: 11,
   }
 }
@@ -25,7 +35,7 @@ test "the turns that it counts on are the ones that then come" (hamsters: Hamste
     }
 
     _ = game.play(
-      if turn.task is :grab(_) { :pass } else { :tuck(sight.offered[0], Side.all[rng.below(2)]) }
+      if turn.task is :grab(_) { :pass } else { :tuck(sight.offered()[0], Side.all[rng.below(2)]) }
     )
     sights.push(sight)
   }
@@ -35,14 +45,16 @@ test "the turns that it counts on are the ones that then come" (hamsters: Hamste
     expect sight.picks_left
       == later.count(next => next.seat == sight.seat and next.task is :pick(_))
 
-    // A spill's grabs end at the next pick.
-    end = later.find_where(next => sight.task is :grab(_) and next.task is :pick(_)) else later.size
-    expect sight.waiting
-      == later[..end].filter(next => next.task == sight.task).map(next => next.seat)
-    if sight.task is :grab(dish) {
-      picks = later.filter(next => next.task == :pick(dish))
-      expect sight.pickers == picks.map(next => next.seat)
-      if picks.first() is some(next) { expect sight.whole_dish == next.offered }
+    :pick(dish) | :grab(dish) = sight.task else panic("the turn is at a dish")
+    picks = later.filter(next => next.task == :pick(dish))
+    expect sight.pickers == picks.map(next => next.seat)
+    if sight.task is :grab(_) {
+      // A spill's grabs end at the next pick.
+      end = later.find_where(next => next.task is :pick(_)) else later.size
+      expect sight.grabbers == later[..end].map(next => next.seat)
+      if picks.first() is some(next) { expect sight.dish == next.dish }
+    } else {
+      expect sight.spilled.is_empty() and sight.grabbers.is_empty()
     }
   }
 }

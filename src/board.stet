@@ -2,9 +2,10 @@
 import ./cage { Seat }
 import ./cheeks { Cheeks, Side }
 import ./foods { Food, last_run, score, sorted }
-import ./game { Game, Turn, die_faces, dishes_per_trip, spilling_rolls }
+import ./game { Game, Turn, dishes_per_trip }
 import ./limits { most_morsels }
 import ./narration { name, runs }
+import ./odds { die_faces, spilling_rolls }
 import ./unloading { best_score }
 
 pub fn heading(game: Game, turn: Turn) -> Text {
@@ -112,7 +113,7 @@ table face(is_home: Bool, strain: Int) -> Str {
 
 fn risks(cheeks: Cheeks) -> Text {
   odds = Side.all.map(side => {
-    chances = spilling_rolls(cheeks.with_morsel(side, :seed))  // Every food strains a cheek alike.
+    chances = spilling_rolls(cheeks.strain_with(side))
     if chances == 0 { "{side.name} safe" } else { "{side.name} {chances} in {die_faces}" }
   })
 

@@ -95,20 +95,30 @@ pub fn Cheeks.after_spill(self) -> (Cheeks, List<Food>) {
   (kept, dropped)
 }
 
-// Counts each morsel by which the cheeks are overfull, and each by which they're lopsided.
 pub fn Cheeks.strain(self) -> Int {
   claim result >= 0
   claim (result == 0) == @are_comfortable()
 
-  overfull = max(@left.size - comfortable_size, 0) + max(@right.size - comfortable_size, 0)
-  lopsided = max((@left.size - @right.size).abs() - comfortable_gap, 0)
+  strain_at(@left.size, @right.size)
+}
+
+// Returns the strain that there would be with one more morsel on this side.
+pub fn Cheeks.strain_with(self, side: Side) -> Int {
+  match side {
+    :left => strain_at(@left.size + 1, @right.size)
+    :right => strain_at(@left.size, @right.size + 1)
+  }
+}
+
+// Counts each morsel by which cheeks are overfull, and each by which they're lopsided.
+fn strain_at(left_size: Int, right_size: Int) -> Int {
+  overfull = max(left_size - comfortable_size, 0) + max(right_size - comfortable_size, 0)
+  lopsided = max((left_size - right_size).abs() - comfortable_gap, 0)
   overfull + lopsided
 }
 
-// True if a pick into one cheek or the other would risk no spill. Any food strains them alike.
-pub fn Cheeks.has_safe_side(self) -> Bool {
-  Side.all.any(side => @with_morsel(side, :nut).strain() == 0)
-}
+// True if a pick into one cheek or the other would risk no spill.
+pub fn Cheeks.has_safe_side(self) -> Bool { Side.all.any(side => @strain_with(side) == 0) }
 
 pub spec fn Cheeks.are_comfortable(self) -> Bool { is_comfortable(@left.size, @right.size) }
 

@@ -21,6 +21,14 @@ test "strain counts overfull and lopsided morsels" {
   expect strain_of(6, 1) == 5
 }
 
+test "the strain that's foreseen is the one that any food then brings" (
+  cheeks: Cheeks,
+  side: Side,
+  food: Food,
+) {
+  expect cheeks.strain_with(side) == cheeks.with_morsel(side, food).strain()
+}
+
 test "losing a morsel from the fuller side always eases a strain" (before: Cheeks) {
   if before.strain() == 0 { return }
   var after = copy before

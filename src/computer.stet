@@ -3,10 +3,11 @@ import ./cage { Seat }
 import ./cast { Character, cast }
 import ./cheeks { Cheeks, Side, comfortable_size, is_comfortable }
 import ./foods { Food, without }
-import ./game { Move, Task, die_faces, spilling_rolls }
+import ./game { Move, Task }
 import ./gentle
 import ./limits { most_morsels }
 import ./memory { Memory }
+import ./odds { Spill, possible_spill }
 import ./outlook
 import ./sight { Sight }
 import ./unloading { best_score, every_morsel_adds }
@@ -205,11 +206,8 @@ fn expected_gain(before: Cheeks, after: Cheeks, caution: F64) -> F64 {
 
   had = best_score(before)
   gain = F64(best_score(after) - had)
-  if after.strain() == 0 { return gain }
-
-  (eased, _) = after.after_spill()
-  risk = F64(spilling_rolls(after)) / F64(die_faces)
-  (1.0 - risk) * gain - risk * caution * F64(had - best_score(eased))
+  Spill { risk, kept, .. } = possible_spill(after) else return gain
+  (1.0 - risk) * gain - risk * caution * F64(had - best_score(kept))
 }
 
 // What a pick or a grab of this food is worth, to a hamster who could also go without.

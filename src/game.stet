@@ -6,10 +6,10 @@ import ./cheeks { Cheeks, Side }
 import ./fair_play { is_fair, keeps_all_but, leaves_the_rest }
 import ./foods { Food }
 import ./limits { most_morsels_per_trip, most_trips }
+import ./odds { die_faces }
 
 pub const dishes_per_trip = 6
 pub const picks_per_dish = 2  // for each hamster
-pub const die_faces = 6
 
 // Four hamsters have 48 picks and 4 turns to unload, each weighed as in `moves_for`.
 pub const most_moves_per_trip = 48 * 8 + 4
@@ -154,9 +154,6 @@ pub fn Game.later_turns(self) -> List<Turn> {
 pub fn Game.dish_after(self, dish: Size) -> [Food]? {
   if (dish + 1) % dishes_per_trip == 0 { none } else { @cage.dishes[dish + 1] }
 }
-
-// Counts the faces of the die on which these cheeks would spill.
-pub fn spilling_rolls(cheeks: Cheeks) -> Int { min(cheeks.strain(), die_faces) }
 
 // Returns the seats with the most points.
 pub fn Game.leaders(self) -> List<Seat> {

@@ -3,8 +3,9 @@
 import ./cage { Seat }
 import ./cheeks { Cheeks, Side }
 import ./foods { Food, without }
-import ./game { Move, die_faces, picks_per_dish, spilling_rolls }
+import ./game { Move, picks_per_dish }
 import ./limits { most_morsels }
+import ./odds { Spill, possible_spill }
 import ./sight { Sight }
 import ./unloading { best_score }
 
@@ -87,11 +88,8 @@ inline fn best_tuck(
 
 // Averages over the roll that follows a pick. `worth` is given what's kept and what's spilled.
 inline fn after_roll(cheeks: Cheeks, worth: fn(Cheeks, [Food]) -> F64) -> F64 {
-  if cheeks.strain() == 0 { return worth(cheeks, []) }
-
-  (kept, spilled) = cheeks.after_spill()
-  risk = F64(spilling_rolls(cheeks)) / F64(die_faces)
-  (1.0 - risk) * worth(cheeks, []) + risk * worth(kept, spilled)
+  Spill { risk, kept, dropped } = possible_spill(cheeks) else return worth(cheeks, [])
+  (1.0 - risk) * worth(cheeks, []) + risk * worth(kept, dropped)
 }
 
 fn haul(cheeks: Cheeks) -> F64 { F64(best_score(cheeks)) }

@@ -1,6 +1,7 @@
 import random
 import ./cheeks { Side }
 import ./game { HamsterCount }
+import ./players { play_wildly }
 
 // The first seat's turn at a dish that has only these morsels, all on offer. `waiting` has a seat
 // for each later turn of the same kind.
@@ -21,6 +22,22 @@ test "it sees this dish, the next one and the order of turns, as a player does" 
     next_dish: [:apple, :corn, :pea, :pea, :pea],
     picks_left: 11,
   }
+}
+
+test "it's offered just the foods that the game lets it take" (hamsters: HamsterCount, seed: Int) {
+  play_wildly(Game(hamsters, 1, seed), seed, (game, _) => {
+    if game.turn() is none { return }
+
+    sight = look(game)
+    for food in Food.all {
+      var tried = copy game
+      if sight.offered().has(food) {
+        expect tried.play(:tuck(food, :left)) succeeds
+      } else {
+        expect tried.play(:tuck(food, :left)) fails _
+      }
+    }
+  })
 }
 
 // Nobody grabs, and only the last seat goes home, at once. So each turn that's foreseen comes.

@@ -1,11 +1,12 @@
 // How a computer hamster chooses its move.
 import ./cage { Seat }
 import ./cast { Character, cast }
-import ./cheeks { Cheeks, Side, comfortable_size, is_comfortable }
+import ./cheeks { Cheeks, Side, comfortable_size }
 import ./foods { Food, without }
-import ./game { Move, Task }
+import ./game { Move }
 import ./gentle
 import ./limits { most_morsels }
+import ./manners { has_room, is_gentle, wastes_no_room }
 import ./memory { Memory }
 import ./odds { Spill, possible_spill }
 import ./outlook
@@ -31,32 +32,6 @@ data Choice { food: Food, side: Side, is_risky: Bool, margin: F64, prospect: F64
 // The harm is the points that the victim loses by this choice.
 data Plan { choice: Choice, victim: Seat, harm: F64 }
 
-// A gentle hamster never gloats, and its move depends on no cheeks but its own.
-spec fn is_gentle(decision: Decision, sight: Sight, mine: Cheeks) -> Bool {
-  decision.thwarted is none
-    and if sight.task is :unload {
-      decision.move == :unload_best
-    } else if gentle.best_tuck(mine, sight.offered()) is some(best) {
-      decision.move == :tuck(best.food, best.side)
-    } else {
-      decision.move is :go_home | :pass
-    }
-}
-
-spec fn has_room(cheeks: Cheeks) -> Bool {
-  is_comfortable(cheeks.left.size + 1, cheeks.right.size)
-    or is_comfortable(cheeks.left.size, cheeks.right.size + 1)
-}
-
-// A hamster passes only to save room for a safe pick, and doesn't go home while it could make one.
-spec fn wastes_no_room(move: Move, sight: Sight, mine: Cheeks) -> Bool {
-  sight.offered().is_empty() or match move {
-    :pass => sight.picks_left > 0 and has_room(mine)
-    :go_home => not has_room(mine)
-    else => true
-  }
-}
-
 // It isn't given the game, and can't reach outside, so it knows only what it sees and remembers.
 pub fn decide(sight: Sight, memory: Memory, skill: Skill = :sharp) -> Decision uses nothing {
   require sight.seat < memory.cheeks.size <= cast.size
@@ -74,19 +49,10 @@ pub fn decide(sight: Sight, memory: Memory, skill: Skill = :sharp) -> Decision u
   match sight.task {
     :pick(_) | :grab(_) => match skill {
       :sharp => choose(sight, memory.cheeks, cast[sight.seat])
-      :gentle => choose_gently(sight, memory.cheeks[sight.seat])
+      :gentle => Decision { move: gentle.choose(sight, memory.cheeks[sight.seat]) }
     }
     :unload => Decision { move: :unload_best }
   }
-}
-
-fn go_without(task: Task) -> Decision {
-  Decision { move: if task is :grab(_) { :pass } else { :go_home } }
-}
-
-fn choose_gently(sight: Sight, mine: Cheeks) -> Decision {
-  best = gentle.best_tuck(mine, sight.offered()) else return go_without(sight.task)
-  Decision { move: :tuck(best.food, best.side) }
 }
 
 fn choose(sight: Sight, remembered: [Cheeks], character: Character) -> Decision {
@@ -105,7 +71,7 @@ fn choose(sight: Sight, remembered: [Cheeks], character: Character) -> Decision 
 
   plans = plan_blocks(choices, favorite, sight, remembered, spite)
   best = plans.filter(plan => plan.is_worthwhile(spite)).max_by(plan => plan.worth(spite))
-    else return go_without(sight.task)
+    else return Decision { move: sight.going_without() }
   Decision {
     move: best.choice.move(),
     thwarted: if best.choice.is_sacrifice(favorite) { best.victim } else { none },
@@ -320,7 +286,7 @@ fn real_harm(block: Plan, favorite: Choice?, sight: Sight, remembered: [Cheeks])
   if not choice.is_risky and not is_sacrifice { return harm }
 
   left = outlook.after_move(sight, remembered, choice.move(), victim)
-  denied = outlook.after_move(sight, remembered, go_without(sight.task).move, victim) - left
+  denied = outlook.after_move(sight, remembered, sight.going_without(), victim) - left
   is_in_vain = not is_more(denied, 0.0)
     or (is_sacrifice
       and favorite is some(liked)

@@ -187,7 +187,7 @@ test "it gives up points only for a block that leaves the rival worse off" (
     rival = thwarted else return
     selfish = choose(sight, remembered, Character { ..own, spite: 0.0 }).move
     left = haul_after(game, move, rival)
-    denied = haul_after(game, go_without(sight.task).move, rival) - left
+    denied = haul_after(game, sight.going_without(), rival) - left
     expect is_more(denied, 0.0)
     expect is_more(haul_after(game, selfish, rival), left)
 
@@ -333,12 +333,6 @@ test "a gentle hamster neither blocks nor gloats where a sharp one does both" {
   sight = Sight { seat: 1, task: :pick(0), dish: [:corn, :pea], pickers: [0] }
   expect decide(sight, memory, :sharp) is Decision { move: :tuck(:corn, _), thwarted: some(0) }
   expect decide(sight, memory, :gentle) == Decision { move: :tuck(:pea, :right) }
-}
-
-test "a gentle hamster with no room goes home or passes" {
-  full = Cheeks(List.filled(5, Food.corn), List.filled(4, Food.corn))
-  expect choose_gently(Sight { seat: 0, task: :pick(0), dish: [:corn] }, full).move == :go_home
-  expect choose_gently(offering(:grab(0), [:corn]), full).move == :pass
 }
 
 test "its moves are never refused" {

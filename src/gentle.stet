@@ -2,26 +2,17 @@
 // purpose.
 import ./cheeks { Cheeks, Side }
 import ./foods { Food }
+import ./game { Move }
+import ./sight { Sight }
 import ./unloading { best_score }
 
 const most_strain = 1
 
 pub data Tuck { food: Food, side: Side, haul: Int }
 
-spec fn is_considered(tuck: Tuck, cheeks: Cheeks, offered: [Food]) -> Bool {
-  fuller = cheeks.with_morsel(tuck.side, tuck.food)
-  offered.has(tuck.food) and fuller.strain() <= 1 and tuck.haul == best_score(fuller)
-}
-
-spec fn comes_before(one: Tuck, other: Tuck, cheeks: Cheeks) -> Bool {
-  if one.haul != other.haul { return one.haul > other.haul }
-  if one.side == other.side { return Int(one.food) < Int(other.food) }
-  (one.side == :left) == (cheeks.left.size <= cheeks.right.size)
-}
-
-spec fn is_listed(tucks: [Tuck], cheeks: Cheeks, food: Food, side: Side) -> Bool {
-  fuller = cheeks.with_morsel(side, food)
-  fuller.strain() > 1 or tucks.has(Tuck { food, side, haul: best_score(fuller) })
+pub fn choose(sight: Sight, mine: Cheeks) -> Move {
+  best = best_tuck(mine, sight.offered()) else return sight.going_without()
+  :tuck(best.food, best.side)
 }
 
 // Returns none if every tuck would strain these cheeks too much.
@@ -63,4 +54,20 @@ pub fn best_tuck(cheeks: Cheeks, offered: [Food]) -> Tuck? {
 
   // The left is declared before the right, and the foods in the order of the alphabet.
   tucks.min_by(tuck => (-tuck.haul, cheeks.on(tuck.side).size, Int(tuck.side), Int(tuck.food)))
+}
+
+spec fn is_considered(tuck: Tuck, cheeks: Cheeks, offered: [Food]) -> Bool {
+  fuller = cheeks.with_morsel(tuck.side, tuck.food)
+  offered.has(tuck.food) and fuller.strain() <= 1 and tuck.haul == best_score(fuller)
+}
+
+spec fn comes_before(one: Tuck, other: Tuck, cheeks: Cheeks) -> Bool {
+  if one.haul != other.haul { return one.haul > other.haul }
+  if one.side == other.side { return Int(one.food) < Int(other.food) }
+  (one.side == :left) == (cheeks.left.size <= cheeks.right.size)
+}
+
+spec fn is_listed(tucks: [Tuck], cheeks: Cheeks, food: Food, side: Side) -> Bool {
+  fuller = cheeks.with_morsel(side, food)
+  fuller.strain() > 1 or tucks.has(Tuck { food, side, haul: best_score(fuller) })
 }

@@ -1,5 +1,6 @@
 import ./drawn { Helping, Mouthful }
 import ./every_order { haul }
+import ./sight { offering }
 
 test "it takes the largest haul, even at a strain of 1" {
   // On the right, the pea would cut a corn off from the other two.
@@ -14,6 +15,12 @@ test "ties go to the emptier cheek, then the left, then the first food in the al
 
 test "it takes nothing at a strain of 2, however much that would score" {
   expect best_tuck(Cheeks(List.filled(5, Food.corn), List.filled(4, Food.corn)), [:corn]) is none
+}
+
+test "a gentle hamster with no room goes home or passes" {
+  full = Cheeks(List.filled(5, Food.corn), List.filled(4, Food.corn))
+  expect choose(offering(:pick(0), [:corn]), full) == :go_home
+  expect choose(offering(:grab(0), [:corn]), full) == :pass
 }
 
 // Follows the rule's words one at a time, with none of the game's helpers.

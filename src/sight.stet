@@ -21,6 +21,11 @@ pub fn Sight.offered(self) -> [Food] {
   if @task is :grab(_) { @spilled } else { @dish }
 }
 
+// Returns the move that takes nothing, at a pick or a grab.
+pub fn Sight.going_without(self) -> Move {
+  if @task is :grab(_) { :pass } else { :go_home }
+}
+
 // Counts a hamster's later picks at this dish.
 pub fn Sight.picks_for(self, seat: Seat) -> Size { @pickers.count(picker => picker == seat) }
 

@@ -1,9 +1,11 @@
 import random { Rng }
+import ./cheeks { Side }
 import ./drawn { Helping, Mouthful, PicksLeft }
-import ./game { Game, HamsterCount, Task, Turn }
+import ./game { Game, HamsterCount, Move, Task, Turn }
 import ./players { play_out }
 import ./rival { haul_after }
 import ./sight { look, offering }
+import ./tucks { expected_gain, worth_of_room }
 
 const mabel = cast[1]
 

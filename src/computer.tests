@@ -1,11 +1,14 @@
 import random { Rng }
-import ./cheeks { Side }
+import ./cast { Character }
+import ./cheeks { Cheeks, Side }
 import ./drawn { Helping, Mouthful, PicksLeft }
-import ./game { Game, HamsterCount, Move, Task, Turn }
+import ./foods { Food }
+import ./game { Game, HamsterCount, Task, Turn }
 import ./players { play_out }
 import ./rival { haul_after }
+import ./sharp { choose }
 import ./sight { look, offering }
-import ./tucks { expected_gain, worth_of_room }
+import ./tucks { expected_gain, is_more, worth_of_room }
 
 const mabel = cast[1]
 

@@ -1,5 +1,4 @@
-// The computer's move, which it leaves to gentle.stet or sharp.stet by the skill that it plays
-// with.
+// The computer's move, at either skill. Choosing a morsel is left to gentle.stet or sharp.stet.
 import ./cage { Seat }
 import ./cast { cast }
 import ./game { Move }
@@ -13,7 +12,7 @@ import ./sight { Sight }
 pub type Skill = sharp | gentle
 
 // `thwarted` is the rival for whose sake the hamster passed over the move that it liked best.
-pub data Decision { move: game.Move, thwarted: Seat? = none }
+pub data Decision { move: Move, thwarted: Seat? = none }
 
 // It isn't given the game, and can't reach outside, so it knows only what it sees and remembers.
 pub fn decide(sight: Sight, memory: Memory, skill: Skill = :sharp) -> Decision uses nothing {

@@ -28,6 +28,6 @@ pub fn choose(sight: Sight, remembered: [Cheeks], character: Character) -> Decis
     else return Decision { move: sight.going_without() }
   Decision {
     move: best.choice.move(),
-    thwarted: if best.choice.is_sacrifice(favorite) { best.victim } else { none },
+    thwarted: if best.choice.is_sacrifice(favorite) { best.block?.victim } else { none },
   }
 }

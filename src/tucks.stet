@@ -23,7 +23,8 @@ pub fn Choice.move(self) -> Move { :tuck(@food, @side) }
 
 pub fn Choice.is_wanted(self) -> Bool { is_more(@margin, 0.0) }
 
-// True if the hamster likes this less than the move that it would make for its own sake.
+// A choice is a sacrifice if the hamster likes it less than its favorite, which is the tuck that it
+// would make for its own sake, or none if it would go without.
 pub fn Choice.is_sacrifice(self, favorite: Choice?) -> Bool {
   if favorite is some(liked) { is_more(liked.prospect, @prospect) } else { is_more(0.0, @margin) }
 }

@@ -4,12 +4,13 @@ import ./cast { Character, cast }
 import ./cheeks { Side }
 import ./computer { Decision, decide }
 import ./drawn { Helping, Mouthful, PicksLeft }
-import ./game { Game, HamsterCount, Task }
+import ./game { Game, HamsterCount }
 import ./players { play_out }
 import ./rival { haul_after }
 import ./sharp { choose }
 import ./sight { look, offering }
 import ./tucks { expected_gain, worth_of_room }
+import ./turn_order { Task }
 
 const mabel = cast[1]
 

@@ -2,10 +2,11 @@
 import ./cage { Seat }
 import ./cheeks { Cheeks, Side }
 import ./foods { Food, last_run, score, sorted }
-import ./game { Game, Turn, dishes_per_trip }
+import ./game { Game }
 import ./limits { most_morsels }
 import ./narration { name, runs }
 import ./odds { die_faces, spilling_rolls }
+import ./turn_order { Turn, dishes_per_trip }
 import ./unloading { best_score }
 
 pub fn heading(game: Game, turn: Turn) -> Text {

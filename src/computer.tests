@@ -2,9 +2,10 @@
 // blocks.tests and gloats.tests.
 import ./cheeks { Cheeks, Side }
 import ./foods { Food }
-import ./game { Game, Turn }
+import ./game { Game }
 import ./players { play_out }
 import ./sight { look }
+import ./turn_order { Turn }
 
 // Gives the move of each seat's own character, when it holds `mine` and its one rival holds
 // `theirs`.

@@ -3,7 +3,8 @@
 import ./cage { Cage, Hamster, Seat }
 import ./cheeks { Cheeks, Side }
 import ./foods { Food }
-import ./game { Move, Task, Turn }
+import ./game { Move }
+import ./turn_order { Task, Turn }
 
 pub spec fn is_fair(before: Cage, after: Cage, turn: Turn, move: Move, trip: Size) -> Bool {
   turn.seat < before.hamsters.size

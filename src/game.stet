@@ -7,19 +7,16 @@ import ./fair_play { is_fair, keeps_all_but, leaves_the_rest }
 import ./foods { Food }
 import ./limits { most_morsels_per_trip, most_trips }
 import ./odds { die_faces }
-
-pub const dishes_per_trip = 6
-pub const picks_per_dish = 2  // for each hamster
+import ./turn_order {
+  Task, Turn, are_in_order, dishes_per_trip, grabs_after_spill, is_served, picks_per_dish,
+  turns_of_trip,
+}
 
 // Four hamsters have 48 picks and 4 turns to unload, each weighed as in `moves_for`.
 pub const most_moves_per_trip = 48 * 8 + 4
 
 pub type HamsterCount = Int where 2 <= it <= 4
 pub type TripCount = Int where 1 <= it <= most_trips
-
-// A dish is named by its position in the cage's list.
-pub type Task = pick(dish: Size) | grab(dish: Size) | unload
-pub data Turn { seat: Seat, task: Task }
 
 pub type Move = tuck(Food, Side) | go_home | pass | unload(Side) | unload_food(Food) | unload_best
 
@@ -65,24 +62,6 @@ pub type Game {
     if seat < @cage.hamsters.size - @turns.size { hamster.cheeks.size() == 0 }
   }
 
-// Any grabs come first and share a dish, then picks, and last one unloading for each seat in turn.
-spec fn are_in_order(turns: [Turn], hamsters: Int, trip: Int) -> Bool {
-  first_unloading = turns.size - hamsters
-  every at, turn in turns {
-    0 <= turn.seat < hamsters and match turn.task {
-      :grab(dish) => at < first_unloading
-        and is_served(dish, trip)
-        and (at == 0 or turns[at - 1].task == turn.task)
-      :pick(dish) => at < first_unloading and is_served(dish, trip)
-      :unload => turn.seat == at - first_unloading
-    }
-  }
-}
-
-spec fn is_served(dish: Int, trip: Int) -> Bool {
-  trip * dishes_per_trip <= dish < (trip + 1) * dishes_per_trip
-}
-
 pub fn Game.new(hamsters: HamsterCount, trips: TripCount, seed: Int) -> Game {
   claim never panics
   claim result.turn() is some(Turn { task: :pick(_), .. })
@@ -110,33 +89,6 @@ fn deal_trip(hamsters: HamsterCount, edit rng: Rng) -> List<List<Food>> {
   var morsels = List.filled_by(dishes_per_trip * dish_size, at => Food.all[at % Food.all.size])
   rng.shuffle(edit morsels)
   morsels.chunks(dish_size).map(dish => copy dish)
-}
-
-// The first pick moves on by one seat with each dish, and each trip is opened by the next seat,
-// since leading is worth more at some dishes than at others.
-fn turns_of_trip(hamsters: Size, trip: Size) -> List<Turn> {
-  proved require trip < most_trips
-  claim are_in_order(result, hamsters, trip)
-  claim result.size == hamsters * (dishes_per_trip * picks_per_dish + 1)
-  claim every turn in result { turn.task is not :grab(_) }
-  claim moves_for(result) <= hamsters * (dishes_per_trip * picks_per_dish * 8 + 1)
-
-  var turns = List<Turn>()
-  for course in 0..dishes_per_trip {
-    invariant turns.size == course * hamsters * picks_per_dish
-    invariant every turn in turns {
-      turn.seat < hamsters and turn.task is :pick(at) and is_served(at, trip)
-    }
-
-    dish = trip * dishes_per_trip + course
-    for pick in 0..hamsters * picks_per_dish {
-      turns.push(Turn { seat: (trip + course + pick) % hamsters, task: :pick(dish) })
-    }
-  }
-
-  unloadings = List.filled_by(hamsters, seat => Turn { seat, task: :unload })
-  prove moves_for(turns) == 8 * turns.size and moves_for(unloadings) == hamsters
-  turns + unloadings
 }
 
 // Returns none once the game is over.
@@ -191,7 +143,7 @@ pub spec fn Game.moves_left(self) -> Int {
 }
 
 // A tuck takes a move, and so may unloading that morsel. A pick may also give three rivals a grab.
-spec fn moves_for(turns: [Turn]) -> Int {
+pub spec fn moves_for(turns: [Turn]) -> Int {
   claim result >= 0
 
   turns.sum(turn => match turn.task {
@@ -385,9 +337,7 @@ fn Game.spill(edit self, seat: Seat, dish: Size) -> List<Event> {
     events.push(:spilled(seat, food, side))
   }
 
-  hamsters = @cage.hamsters.size
-  grabs =
-    List.filled_by(hamsters - 1, at => Turn { seat: (seat + 1 + at) % hamsters, task: :grab(dish) })
+  grabs = grabs_after_spill(@cage.hamsters.size, seat, dish)
   prove moves_for(grabs) == 2 * grabs.size
   @turns = grabs + @turns
   events

@@ -21,17 +21,6 @@ test "each trip serves the same amount of every food" (hamsters: HamsterCount, s
   }
 }
 
-test "everyone picks twice from a dish, and the first pick moves on" {
-  turns = simple_game(3).turns
-  expect turns[..12].map(turn => turn.seat) == [0, 1, 2, 0, 1, 2, 1, 2, 0, 1, 2, 0]
-  expect turns[5].task == :pick(0) and turns[6].task == :pick(1)
-}
-
-test "each hamster gets to open a trip" {
-  hamsters = each(2..5)
-  for trip in 0..hamsters { expect turns_of_trip(hamsters, trip)[0].seat == trip }
-}
-
 test "a hamster who has gone home picks no more until the next trip" {
   var game = simple_game(trips: 2)
   game.play_all([:go_home, :tuck(:corn, :left), :tuck(:corn, :right), :tuck(:pea, :left), :go_home])

@@ -3,10 +3,11 @@ import random { Rng }
 import ./cast { Character, cast }
 import ./cheeks { Cheeks }
 import ./foods { Food }
-import ./game { Game, HamsterCount, Task }
+import ./game { Game, HamsterCount }
 import ./players { play_out }
 import ./sharp { choose }
 import ./sight { Sight, look, offering }
+import ./turn_order { Task }
 
 const mabel = cast[1]
 

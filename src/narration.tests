@@ -1,4 +1,5 @@
-import ./game { Move, Turn }
+import ./game { Move }
+import ./turn_order { Turn }
 
 test "runs are written in the order that they came" {
   expect runs([:corn, :corn, :pea, :corn]) == "corn x2, pea, corn"

@@ -3,10 +3,11 @@
 import ./cage { Seat }
 import ./cheeks { Cheeks, Side }
 import ./foods { Food, without }
-import ./game { Move, picks_per_dish }
+import ./game { Move }
 import ./limits { most_morsels }
 import ./odds { Spill, possible_spill }
 import ./sight { Sight }
+import ./turn_order { picks_per_dish }
 import ./unloading { best_score }
 
 // Returns the rival's outlook once the hamster whose turn it is has made this move.

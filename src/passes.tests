@@ -3,10 +3,11 @@ import ./cast { cast }
 import ./cheeks { Cheeks, Side }
 import ./computer { decide }
 import ./drawn { Helping, Mouthful, PicksLeft }
-import ./game { Game, HamsterCount, Task }
+import ./game { Game, HamsterCount }
 import ./players { play_out }
 import ./sharp { choose }
 import ./sight { look, offering }
+import ./turn_order { Task }
 
 const mabel = cast[1]
 

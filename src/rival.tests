@@ -3,7 +3,8 @@
 import ./cage { Seat }
 import ./cheeks { Cheeks, Side }
 import ./foods { Food }
-import ./game { Game, Move, Turn }
+import ./game { Game, Move }
+import ./turn_order { Turn }
 import ./unloading { best_score }
 
 // The rival's average haul after this move, any grab that they then have, and their picks at this

@@ -5,11 +5,12 @@ import system
 import ./board
 import ./commands
 import ./computer { Skill }
-import ./game { Event, Game, Turn }
+import ./game { Event, Game }
 import ./hints
 import ./narration
 import ./sight { look }
 import ./timeline { Timeline, is_playable }
+import ./turn_order { Turn }
 
 const help: Str = embed "help.txt"
 

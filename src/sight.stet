@@ -1,7 +1,8 @@
 // What the hamster whose turn it is can see. The computer is handed this, and never the game.
 import ./cage { Seat }
 import ./foods { Food, sorted, sorting_hides_order }
-import ./game { Game, Move, Task, Turn, dishes_per_trip }
+import ./game { Game, Move }
+import ./turn_order { Task, Turn, dishes_per_trip }
 
 // The morsels are sorted by food, since their order in a dish isn't on show. At the burrow, there's
 // only the seat and the task.

@@ -1,5 +1,5 @@
 import ./cheeks { Cheeks }
-import ./game { Turn }
+import ./turn_order { Turn }
 
 // The first dish is corn x2, apple, seed and berry.
 fn duel(humans: Size, trips: game.TripCount = 1) -> Timeline {

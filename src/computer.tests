@@ -6,6 +6,7 @@ import ./game { Game }
 import ./players { play_out }
 import ./sight { look }
 import ./turn_order { Turn }
+import ./winners { leaders }
 
 // Gives the move of each seat's own character, when it holds `mine` and its one rival holds
 // `theirs`.
@@ -65,5 +66,5 @@ test "it beats a player who fills their cheeks evenly with whatever comes first"
     if carried >= 8 { :go_home } else { :tuck(game.cage.dishes[dish][0], Side.all[carried % 2]) }
   })
 
-  expect ended.leaders() == [1]
+  expect leaders(ended) == [1]
 }

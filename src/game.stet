@@ -1,15 +1,15 @@
 // The rules of play: whose turn it is, what they may do, and what comes of it.
 import random { Rng }
 import ./account { accounts_for, accounts_join }
-import ./cage { Cage, Hamster, Seat, size_of, unloaded_best, unloaded_in_order }
+import ./cage { Cage, Seat, unloaded_best, unloaded_in_order }
 import ./cheeks { Cheeks, Side }
+import ./deal { deal_dishes }
 import ./fair_play { is_fair, keeps_all_but, leaves_the_rest }
 import ./foods { Food }
-import ./limits { most_morsels_per_trip, most_trips }
+import ./limits { most_trips }
 import ./odds { die_faces }
 import ./turn_order {
-  Task, Turn, are_in_order, dishes_per_trip, grabs_after_spill, is_served, picks_per_dish,
-  turns_of_trip,
+  Task, Turn, are_in_order, dishes_per_trip, grabs_after_spill, is_served, turns_of_trip,
 }
 
 // Four hamsters have 48 picks and 4 turns to unload, each weighed as in `moves_for`.
@@ -70,25 +70,9 @@ pub fn Game.new(hamsters: HamsterCount, trips: TripCount, seed: Int) -> Game {
   claim every hamster in result.cage.hamsters { hamster.cheeks.size() == 0 }
   claim result.moves_left() <= trips * most_moves_per_trip
 
-  var rng = random.new(seed), dishes = List<List<Food>>()
-  for trip in 0..trips {
-    invariant dishes.size == trip * dishes_per_trip
-    invariant size_of(dishes) <= trip * most_morsels_per_trip
-
-    dishes.append(deal_trip(hamsters, edit rng))
-  }
-
+  var rng = random.new(seed)
+  dishes = deal_dishes(hamsters, trips, edit rng)
   Game { cage: Cage(dishes, hamsters, trips), trips, turns: turns_of_trip(hamsters, 0), die: rng }
-}
-
-// Each dish has a morsel to spare, so that even the last picker has a choice.
-fn deal_trip(hamsters: HamsterCount, edit rng: Rng) -> List<List<Food>> {
-  claim result.size == dishes_per_trip and size_of(result) <= most_morsels_per_trip
-
-  dish_size = hamsters * picks_per_dish + 1
-  var morsels = List.filled_by(dishes_per_trip * dish_size, at => Food.all[at % Food.all.size])
-  rng.shuffle(edit morsels)
-  morsels.chunks(dish_size).map(dish => copy dish)
 }
 
 // Returns none once the game is over.
@@ -105,34 +89,6 @@ pub fn Game.later_turns(self) -> List<Turn> {
 // Returns the one dish that's on show besides this one, or none if this is the trip's last.
 pub fn Game.dish_after(self, dish: Size) -> [Food]? {
   if (dish + 1) % dishes_per_trip == 0 { none } else { @cage.dishes[dish + 1] }
-}
-
-// Returns the seats with the most points.
-pub fn Game.leaders(self) -> List<Seat> {
-  claim every seat: Seat { result.has(seat) == is_unbeaten(@cage.hamsters, seat) }
-
-  // Somebody wins, and nobody is named twice.
-  claim result.is_empty() == @cage.hamsters.is_empty()
-  claim every at in 1..result.size { result[at - 1] < result[at] }
-
-  points = @cage.hamsters.map(hamster => hamster.points())
-  prove every seat, total in points { total == @cage.hamsters[seat].total() }
-  var leaders = List<Seat>()
-  for seat, total in points {
-    invariant every other: Seat {
-      leaders.has(other) == (other < seat and is_unbeaten(@cage.hamsters, other))
-    }
-
-    invariant leaders.is_empty() == every other in points[..seat] { other != points.max() }
-
-    if total == points.max() { leaders.push(seat) }
-  }
-
-  leaders
-}
-
-spec fn is_unbeaten(hamsters: [Hamster], seat: Seat) -> Bool {
-  seat < hamsters.size and every rival in hamsters { rival.total() <= hamsters[seat].total() }
 }
 
 // No more moves than this can still be made, however everyone plays and however the die falls.

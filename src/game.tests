@@ -1,4 +1,6 @@
+import ./cage { Hamster }
 import ./players { wild_move }
+import ./winners { leaders }
 
 // A game in which every dish has plenty of corn and peas, and nothing else.
 fn simple_game(hamsters: HamsterCount = 2, trips: TripCount = 1, seed: Int = 1) -> Game {
@@ -11,23 +13,13 @@ fn Game.play_all(edit self, moves: [Move]) {
   for move in moves { _ = @play(move) }
 }
 
-test "each trip serves the same amount of every food" (hamsters: HamsterCount, seed: Int) {
-  dishes = Game(hamsters, 2, seed).cage.dishes
-  expect dishes.size == 12 and dishes.all(dish => dish.size == 2 * hamsters + 1)
-  for trip in dishes.chunks(6) {
-    for food in Food.all {
-      expect trip.sum(dish => dish.count(morsel => morsel == food)) == 2 * hamsters + 1
-    }
-  }
-}
-
 test "a hamster who has gone home picks no more until the next trip" {
   var game = simple_game(trips: 2)
   game.play_all([:go_home, :tuck(:corn, :left), :tuck(:corn, :right), :tuck(:pea, :left), :go_home])
   expect game.cage.hamsters[1].cheeks == Cheeks([:corn, :pea], [:corn])
   expect game.play(:unload_best) == [:unloaded(1, [:left, :left, :right]), :trip_ended(0)]
   expect game.turn() == Turn { seat: 1, task: :pick(6) }
-  expect game.leaders() == [1]
+  expect leaders(game) == [1]
 }
 
 test "automatic unloading carries on a run that was started by hand" {
@@ -82,7 +74,7 @@ test "a tie has several leaders" {
   var game = simple_game()
   game.play_all([:go_home, :go_home])
   expect game.turn() is none
-  expect game.leaders() == [0, 1]
+  expect leaders(game) == [0, 1]
 }
 
 fn Game.load_die(edit self, roll: Int) {
@@ -160,7 +152,7 @@ test "the win goes to the best total over all trips, and not to the best trip" {
   game.play_all([:unload_best, :unload_best])
   game.play_all([:tuck(:corn, :left), :go_home, :tuck(:corn, :left), :go_home, :unload_best])
   expect game.cage.hamsters.map(hamster => hamster.points()) == [3 + 0, 1 + 3]
-  expect game.turn() is none and game.leaders() == [1]
+  expect game.turn() is none and leaders(game) == [1]
 }
 
 // Follows README.md's rules as nested loops, with no queue of turns and none of the game's helpers.

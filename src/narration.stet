@@ -8,6 +8,7 @@ import ./foods { Food, score }
 import ./game { Event, Game, Refusal }
 import ./timeline { CannotUndo }
 import ./unloading { best_score }
+import ./winners { leaders }
 
 pub fn name(seat: Seat) -> Text { cast[seat].name }
 
@@ -88,9 +89,9 @@ fn scoreboard(game: Game, trip: Size) -> Text {
 pub fn verdict(game: Game) -> Text {
   claim never panics
 
-  match game.leaders() {
+  match leaders(game) {
     [winner] => "{name(winner)} wins, and sleeps on a full burrow all winter."
-    else => "{game.leaders().map(seat => name(seat)).join(" and ")} share the win."
+    else => "{leaders(game).map(seat => name(seat)).join(" and ")} share the win."
   }
 }
 

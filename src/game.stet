@@ -4,18 +4,16 @@ import ./account { accounts_for, accounts_join }
 import ./cage { Cage, Seat, unloaded_best, unloaded_in_order }
 import ./cheeks { Cheeks, Side }
 import ./deal { deal_dishes }
+import ./ending { most_moves_per_trip, moves_for, moves_left, moves_per_grab, moves_per_spill }
 import ./fair_play { is_fair, keeps_all_but, leaves_the_rest }
 import ./foods { Food }
-import ./limits { most_trips }
+import ./limits { most_hamsters, most_trips }
 import ./odds { die_faces }
 import ./turn_order {
   Task, Turn, are_in_order, dishes_per_trip, grabs_after_spill, is_served, turns_of_trip,
 }
 
-// Four hamsters have 48 picks and 4 turns to unload, each weighed as in `moves_for`.
-pub const most_moves_per_trip = 48 * 8 + 4
-
-pub type HamsterCount = Int where 2 <= it <= 4
+pub type HamsterCount = Int where 2 <= it <= most_hamsters
 pub type TripCount = Int where 1 <= it <= most_trips
 
 pub type Move = tuck(Food, Side) | go_home | pass | unload(Side) | unload_food(Food) | unload_best
@@ -47,7 +45,7 @@ pub type Game {
   pub readonly turns: List<Turn>,  // what's left of this trip, starting with the current turn
   die: Rng,
 }
-  claim 2 <= @cage.hamsters.size <= 4 and @trip < @trips
+  claim 2 <= @cage.hamsters.size <= most_hamsters and @trip < @trips
   claim @cage.dishes.size == @trips * dishes_per_trip
   claim every hamster in @cage.hamsters { hamster.burrow.size == @trips }
   claim are_in_order(@turns, @cage.hamsters.size, @trip)
@@ -68,7 +66,7 @@ pub fn Game.new(hamsters: HamsterCount, trips: TripCount, seed: Int) -> Game {
   claim result.gone_home.is_empty()
   claim result.cage.hamsters.size == hamsters and result.trips == trips and result.trip == 0
   claim every hamster in result.cage.hamsters { hamster.cheeks.size() == 0 }
-  claim result.moves_left() <= trips * most_moves_per_trip
+  claim moves_left(result) <= trips * most_moves_per_trip
 
   var rng = random.new(seed)
   dishes = deal_dishes(hamsters, trips, edit rng)
@@ -89,24 +87,6 @@ pub fn Game.later_turns(self) -> List<Turn> {
 // Returns the one dish that's on show besides this one, or none if this is the trip's last.
 pub fn Game.dish_after(self, dish: Size) -> [Food]? {
   if (dish + 1) % dishes_per_trip == 0 { none } else { @cage.dishes[dish + 1] }
-}
-
-// No more moves than this can still be made, however everyone plays and however the die falls.
-pub spec fn Game.moves_left(self) -> Int {
-  claim result >= 0
-
-  moves_for(@turns) + @cage.carried() + (@trips - 1 - @trip) * most_moves_per_trip
-}
-
-// A tuck takes a move, and so may unloading that morsel. A pick may also give three rivals a grab.
-pub spec fn moves_for(turns: [Turn]) -> Int {
-  claim result >= 0
-
-  turns.sum(turn => match turn.task {
-    :pick(_) => 8
-    :grab(_) => 2
-    :unload => 1
-  })
 }
 
 // The moves that are open to the hamster whose turn it is.
@@ -130,11 +110,11 @@ pub fn Game.play(edit self, move: Move) -> List<Event> {
   claim terminates
 
   // Every game ends, and not before each trip has been made and each cheek emptied.
-  claim if succeeds { @moves_left() < (old self).moves_left() }
+  claim if succeeds { moves_left(self) < moves_left(old self) }
   claim if succeeds and @turn() is none { @trip == @trips - 1 and @cage.carried() == 0 }
   claim @trips == old @trips
   claim @trip == old @trip or (@trip == old @trip + 1 and @cage.carried() == 0)
-  claim if @trip != old @trip { @moves_left() <= (@trips - @trip) * most_moves_per_trip }
+  claim if @trip != old @trip { moves_left(self) <= (@trips - @trip) * most_moves_per_trip }
 
   // A move ends with a trip's scores just when it ends that trip.
   claim if succeeds {
@@ -193,17 +173,17 @@ fn Game.move_on(edit self) -> Event? {
   claim if @turn() is some(next) { not @is_idle(next) }
   claim result is none or result == :trip_ended(old @trip)
   claim (result is not none) == (@trip != old @trip or @turn() is none)
-  claim if @trip != old @trip { @moves_left() <= (@trips - @trip) * most_moves_per_trip }
-  claim @moves_left() <= (old self).moves_left()
+  claim if @trip != old @trip { moves_left(self) <= (@trips - @trip) * most_moves_per_trip }
+  claim moves_left(self) <= moves_left(old self)
   claim if (old self).turn() is some(turn) and (old self).is_idle(turn) {
-    @moves_left() < (old self).moves_left()
+    moves_left(self) < moves_left(old self)
   }
 
   claim if @turn() is none { @trip == @trips - 1 and @cage.carried() == 0 }
 
   while @turn() is some(next) and @has_nothing_to_do(next) {
     decreases @turns.size
-    invariant identical(self, old self) or @moves_left() < (old self).moves_left()
+    invariant identical(self, old self) or moves_left(self) < moves_left(old self)
 
     @end_turn()
   }
@@ -213,7 +193,7 @@ fn Game.move_on(edit self) -> Event? {
 
 fn Game.pick(edit self, seat: Seat, dish: Size, food: Food, side: Side) -> List<Event> {
   proved require @turn() == Turn { seat, task: :pick(dish) }
-  claim if succeeds { @moves_left() < (old self).moves_left() }
+  claim if succeeds { moves_left(self) < moves_left(old self) }
   claim if succeeds { accounts_for(result, old @cage, @cage) }
   claim if succeeds {
     every event in result { event is not :trip_ended(_) }
@@ -275,7 +255,7 @@ fn Game.spill(edit self, seat: Seat, dish: Size) -> List<Event> {
   claim @cage.hamsters[seat].cheeks.are_comfortable()
   claim only_spills(old @cage, @cage, seat, dish)
   claim accounts_for(result, old @cage, @cage)
-  claim @moves_left() <= (old self).moves_left() + 3 * 2
+  claim moves_left(self) <= moves_left(old self) + moves_per_spill
 
   var events = List<Event>()
   @spilled.clear()
@@ -294,7 +274,7 @@ fn Game.spill(edit self, seat: Seat, dish: Size) -> List<Event> {
   }
 
   grabs = grabs_after_spill(@cage.hamsters.size, seat, dish)
-  prove moves_for(grabs) == 2 * grabs.size
+  prove moves_for(grabs) == moves_per_grab * grabs.size
   @turns = grabs + @turns
   events
 }
@@ -302,7 +282,7 @@ fn Game.spill(edit self, seat: Seat, dish: Size) -> List<Event> {
 fn Game.grab(edit self, seat: Seat, dish: Size, food: Food, side: Side) -> Event {
   proved require @turn() == Turn { seat, task: :grab(dish) }
   claim if succeeds { accounts_for([result], old @cage, @cage) }
-  claim if succeeds { @moves_left() < (old self).moves_left() }
+  claim if succeeds { moves_left(self) < moves_left(old self) }
   claim if succeeds {
     is_fair(old @cage, @cage, Turn { seat, task: :grab(dish) }, :tuck(food, side), @trip)
   }
@@ -321,7 +301,7 @@ fn Game.go_home(edit self, seat: Seat) -> Event {
 fn Game.unload(edit self, seat: Seat, side: Side) -> Event {
   proved require @turn() == Turn { seat, task: :unload }
   claim if succeeds { accounts_for([result], old @cage, @cage) }
-  claim if succeeds { @moves_left() < (old self).moves_left() }
+  claim if succeeds { moves_left(self) < moves_left(old self) }
   claim if succeeds {
     is_fair(old @cage, @cage, Turn { seat, task: :unload }, :unload(side), @trip)
   }
@@ -342,7 +322,7 @@ fn Game.unload_food(edit self, seat: Seat, food: Food) -> Event {
     result is :unloaded(_, _) and accounts_for([result], old @cage, @cage)
   }
 
-  claim if succeeds { @moves_left() < (old self).moves_left() }
+  claim if succeeds { moves_left(self) < moves_left(old self) }
   claim if succeeds {
     is_fair(old @cage, @cage, Turn { seat, task: :unload }, :unload_food(food), @trip)
   }
@@ -381,7 +361,7 @@ fn Game.end_turn(edit self) {
 }
 
 fn Game.end_trip(edit self) -> Event {
-  claim @moves_left() <= (old self).moves_left()
+  claim moves_left(self) <= moves_left(old self)
 
   ended = @trip
   if @trip + 1 < @trips {

@@ -1,10 +1,10 @@
 // A game with the computer's memory of it, and the points on this trip that people can go back to.
 import ./cage { Seat }
-import ./game { Event, Game, Move, most_moves_per_trip }
+import ./ending { most_moves_per_trip, most_steps_per_trip, moves_left, steps_per_undo }
+import ./game { Event, Game, Move }
+import ./limits { undos_per_trip }
 import ./memory { Memory }
 import ./narration { can_tell }
-
-pub const undos_per_trip = 3
 
 pub type CannotUndo = none_left | nothing_to_undo
 
@@ -42,7 +42,7 @@ pub type Timeline {
 // True if whoever's turn it is has a move to make, and no trip that's left can be overlong.
 pub spec fn is_playable(game: Game) -> Bool {
   (if game.turn() is some(turn) { not game.is_idle(turn) } else { true })
-    and game.moves_left() <= (game.trips - game.trip) * most_moves_per_trip
+    and moves_left(game) <= (game.trips - game.trip) * most_moves_per_trip
 }
 
 spec fn Timeline.undos_to_come(self) -> Int {
@@ -53,11 +53,11 @@ spec fn Timeline.undos_to_come(self) -> Int {
   }
 }
 
-// No more moves and undos than this can still be made. An undo gives back at most a trip's moves.
+// No more moves and undos than this can still be made.
 pub spec fn Timeline.steps_left(self) -> Int {
-  claim 0 <= result <= @game.trips * 1555
+  claim 0 <= result <= @game.trips * most_steps_per_trip
 
-  @game.moves_left() + @undos_to_come() * (most_moves_per_trip + 1)
+  moves_left(@game) + @undos_to_come() * steps_per_undo
 }
 
 pub fn Timeline.new(take game: Game, humans: Size) -> Timeline {

@@ -1,6 +1,6 @@
 // The turns that make up a trip, and the order that they come in.
 import ./cage { Seat }
-import ./game { moves_for }
+import ./ending { moves_for, moves_per_hamster, moves_per_pick, moves_per_unloading }
 import ./limits { most_trips }
 
 pub const dishes_per_trip = 6
@@ -17,7 +17,7 @@ pub fn turns_of_trip(hamsters: Size, trip: Size) -> List<Turn> {
   claim are_in_order(result, hamsters, trip)
   claim result.size == hamsters * (dishes_per_trip * picks_per_dish + 1)
   claim every turn in result { turn.task is not :grab(_) }
-  claim moves_for(result) <= hamsters * (dishes_per_trip * picks_per_dish * 8 + 1)
+  claim moves_for(result) <= hamsters * moves_per_hamster
 
   var turns = List<Turn>()
   for course in 0..dishes_per_trip {
@@ -33,7 +33,8 @@ pub fn turns_of_trip(hamsters: Size, trip: Size) -> List<Turn> {
   }
 
   unloadings = List.filled_by(hamsters, seat => Turn { seat, task: :unload })
-  prove moves_for(turns) == 8 * turns.size and moves_for(unloadings) == hamsters
+  prove moves_for(turns) == moves_per_pick * turns.size
+  prove moves_for(unloadings) == moves_per_unloading * hamsters
   turns + unloadings
 }
 

@@ -1,4 +1,4 @@
-// What one whole move may do to the cage. These definitions are for Game.play's claims, and say
+// What a move may do to the cage. These definitions are for the game's claims, and say
 // nothing of how a move is carried out.
 import ./cage { Cage, Hamster, Seat }
 import ./cheeks { Cheeks, Side }
@@ -13,7 +13,7 @@ pub spec fn is_fair(before: Cage, after: Cage, turn: Turn, move: Move, trip: Siz
 }
 
 // A move touches no hamster but its maker, and no dish but the one in play.
-pub spec fn leaves_the_rest(before: Cage, after: Cage, turn: Turn) -> Bool {
+spec fn leaves_the_rest(before: Cage, after: Cage, turn: Turn) -> Bool {
   after.hamsters.size == before.hamsters.size
     and after.dishes.size == before.dishes.size
     and every seat, hamster in after.hamsters {
@@ -22,6 +22,16 @@ pub spec fn leaves_the_rest(before: Cage, after: Cage, turn: Turn) -> Bool {
     and every dish, morsels in after.dishes {
       turn.task == :pick(dish) or turn.task == :grab(dish) or morsels == before.dishes[dish]
     }
+}
+
+// Morsels have only left this hamster's cheeks, from the outside, for this dish.
+pub spec fn only_spills(before: Cage, after: Cage, seat: Seat, dish: Size) -> Bool {
+  seat < before.hamsters.size
+    and leaves_the_rest(before, after, Turn { seat, task: :pick(dish) })
+    and after.hamsters[seat].burrow == before.hamsters[seat].burrow
+    and after.hamsters[seat].cheeks.left.is_prefix_of(before.hamsters[seat].cheeks.left)
+    and after.hamsters[seat].cheeks.right.is_prefix_of(before.hamsters[seat].cheeks.right)
+    and every food: Food { after.count(food) == before.count(food) }
 }
 
 // Every cheek holds as much as it did of each food but this one.

@@ -1,11 +1,12 @@
-// The rules of play: whose turn it is, what they may do, and what comes of it.
+// The rules of play: what a hamster may do on its turn, and what comes of it. The deal, the order
+// of turns, the winners and the argument that every game ends each have a module of their own.
 import random { Rng }
 import ./account { accounts_for, accounts_join }
 import ./cage { Cage, Seat, unloaded_best, unloaded_in_order }
 import ./cheeks { Cheeks, Side }
 import ./deal { deal_dishes }
 import ./ending { most_moves_per_trip, moves_for, moves_left, moves_per_grab, moves_per_spill }
-import ./fair_play { is_fair, keeps_all_but, leaves_the_rest }
+import ./fair_play { is_fair, keeps_all_but, only_spills }
 import ./foods { Food }
 import ./limits { most_hamsters, most_trips }
 import ./odds { die_faces }
@@ -89,18 +90,6 @@ pub fn Game.dish_after(self, dish: Size) -> [Food]? {
   if (dish + 1) % dishes_per_trip == 0 { none } else { @cage.dishes[dish + 1] }
 }
 
-// The moves that are open to the hamster whose turn it is.
-pub spec fn Game.allows(self, move: Move) -> Bool {
-  Turn { seat, task } = @turn() else return false
-  match task {
-    :pick(dish) => move is :go_home or (move is :tuck(food, _) and @cage.dishes[dish].has(food))
-    :grab(_) => move is :pass or (move is :tuck(food, _) and @spilled.has(food))
-    :unload => move is :unload_best
-      or (move is :unload(side) and not @cage.hamsters[seat].cheeks.on(side).is_empty())
-      or (move is :unload_food(food) and @cage.hamsters[seat].cheeks.has_outermost(food))
-  }
-}
-
 // Makes a move for the hamster whose turn it is.
 pub fn Game.play(edit self, move: Move) -> List<Event> {
   claim every food: Food { @cage.count(food) == (old @cage).count(food) }
@@ -165,32 +154,6 @@ pub fn Game.play(edit self, move: Move) -> List<Event> {
   events
 }
 
-// Skips the turns that have nothing to do, and returns the trip's ending if that was all of them.
-fn Game.move_on(edit self) -> Event? {
-  claim identical(@cage, old @cage)
-  claim @trips == old @trips
-  claim @trip == old @trip or (@trip == old @trip + 1 and @cage.carried() == 0)
-  claim if @turn() is some(next) { not @is_idle(next) }
-  claim result is none or result == :trip_ended(old @trip)
-  claim (result is not none) == (@trip != old @trip or @turn() is none)
-  claim if @trip != old @trip { moves_left(self) <= (@trips - @trip) * most_moves_per_trip }
-  claim moves_left(self) <= moves_left(old self)
-  claim if (old self).turn() is some(turn) and (old self).is_idle(turn) {
-    moves_left(self) < moves_left(old self)
-  }
-
-  claim if @turn() is none { @trip == @trips - 1 and @cage.carried() == 0 }
-
-  while @turn() is some(next) and @has_nothing_to_do(next) {
-    decreases @turns.size
-    invariant identical(self, old self) or moves_left(self) < moves_left(old self)
-
-    @end_turn()
-  }
-
-  if @turns.is_empty() { @end_trip() } else { none }
-}
-
 fn Game.pick(edit self, seat: Seat, dish: Size, food: Food, side: Side) -> List<Event> {
   proved require @turn() == Turn { seat, task: :pick(dish) }
   claim if succeeds { moves_left(self) < moves_left(old self) }
@@ -212,21 +175,6 @@ fn Game.pick(edit self, seat: Seat, dish: Size, food: Food, side: Side) -> List<
   aftermath = @risk_spill(seat, dish)
   proof accounts_join([:picked(seat, food, side)], aftermath, old @cage, tucked, @cage)
   [Event.picked(seat, food, side)] + aftermath
-}
-
-spec fn Game.has_just_picked(self, seat: Seat, dish: Size) -> Bool {
-  seat < @cage.hamsters.size <= @turns.size
-    and is_served(dish, @trip)
-    and @turns[0].task is not :grab(_)
-}
-
-spec fn only_spills(before: Cage, after: Cage, seat: Seat, dish: Size) -> Bool {
-  seat < before.hamsters.size
-    and leaves_the_rest(before, after, Turn { seat, task: :pick(dish) })
-    and after.hamsters[seat].burrow == before.hamsters[seat].burrow
-    and after.hamsters[seat].cheeks.left.is_prefix_of(before.hamsters[seat].cheeks.left)
-    and after.hamsters[seat].cheeks.right.is_prefix_of(before.hamsters[seat].cheeks.right)
-    and every food: Food { after.count(food) == before.count(food) }
 }
 
 fn Game.risk_spill(edit self, seat: Seat, dish: Size) -> List<Event> {
@@ -334,14 +282,30 @@ fn Game.unload_food(edit self, seat: Seat, food: Food) -> Event {
   :unloaded(seat, @cage.unload_food(seat, food, @trip))
 }
 
-// A turn is skipped if it's at a dish that the hamster has left, or if there's nothing to move.
-pub spec fn Game.is_idle(self, turn: Turn) -> Bool {
-  if turn.task is :unload {
-    @cage.hamsters.get(turn.seat) is some(hamster)
-      and hamster.cheeks.left.size + hamster.cheeks.right.size == 0
-  } else {
-    @gone_home.has(turn.seat) or (turn.task is :grab(_) and @spilled.size == 0)
+// Skips the turns that have nothing to do, and returns the trip's ending if that was all of them.
+fn Game.move_on(edit self) -> Event? {
+  claim identical(@cage, old @cage)
+  claim @trips == old @trips
+  claim @trip == old @trip or (@trip == old @trip + 1 and @cage.carried() == 0)
+  claim if @turn() is some(next) { not @is_idle(next) }
+  claim result is none or result == :trip_ended(old @trip)
+  claim (result is not none) == (@trip != old @trip or @turn() is none)
+  claim if @trip != old @trip { moves_left(self) <= (@trips - @trip) * most_moves_per_trip }
+  claim moves_left(self) <= moves_left(old self)
+  claim if (old self).turn() is some(turn) and (old self).is_idle(turn) {
+    moves_left(self) < moves_left(old self)
   }
+
+  claim if @turn() is none { @trip == @trips - 1 and @cage.carried() == 0 }
+
+  while @turn() is some(next) and @has_nothing_to_do(next) {
+    decreases @turns.size
+    invariant identical(self, old self) or moves_left(self) < moves_left(old self)
+
+    @end_turn()
+  }
+
+  if @turns.is_empty() { @end_trip() } else { none }
 }
 
 fn Game.has_nothing_to_do(self, turn: Turn) -> Bool {
@@ -371,4 +335,32 @@ fn Game.end_trip(edit self) -> Event {
   }
 
   :trip_ended(ended)
+}
+
+// The moves that are open to the hamster whose turn it is.
+pub spec fn Game.allows(self, move: Move) -> Bool {
+  Turn { seat, task } = @turn() else return false
+  match task {
+    :pick(dish) => move is :go_home or (move is :tuck(food, _) and @cage.dishes[dish].has(food))
+    :grab(_) => move is :pass or (move is :tuck(food, _) and @spilled.has(food))
+    :unload => move is :unload_best
+      or (move is :unload(side) and not @cage.hamsters[seat].cheeks.on(side).is_empty())
+      or (move is :unload_food(food) and @cage.hamsters[seat].cheeks.has_outermost(food))
+  }
+}
+
+// A turn is skipped if it's at a dish that the hamster has left, or if there's nothing to move.
+pub spec fn Game.is_idle(self, turn: Turn) -> Bool {
+  if turn.task is :unload {
+    @cage.hamsters.get(turn.seat) is some(hamster)
+      and hamster.cheeks.left.size + hamster.cheeks.right.size == 0
+  } else {
+    @gone_home.has(turn.seat) or (turn.task is :grab(_) and @spilled.size == 0)
+  }
+}
+
+spec fn Game.has_just_picked(self, seat: Seat, dish: Size) -> Bool {
+  seat < @cage.hamsters.size <= @turns.size
+    and is_served(dish, @trip)
+    and @turns[0].task is not :grab(_)
 }

@@ -21,7 +21,7 @@
 - There are 2 to 4 hamsters and 1 to 9 trips. People play the first seats, in the order Pip, Mabel, Gus, Tilly.
 - A dish has two morsels for each hamster and one more. Each trip serves equal amounts of the six foods. Leftovers stay in their dish, out of play.
 - The first pick moves on by one seat with each dish, and each trip is opened by the next seat.
-- A spill comes from whichever cheek is fuller, a morsel at a time, and from the left if they're level. It lands in the dish in play.
+- A spill comes from whichever cheek is fuller, a morsel at a time, and from the left if they're level. It lands in the dish in play, since there's no floor.
 - Rivals grab in seat order, starting after the spiller. A grab costs no pick and rolls no die. What nobody grabs stays in the dish, for anyone's ordinary pick.
 
 **At the burrow**

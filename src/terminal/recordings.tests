@@ -12,6 +12,7 @@ import server/scenarios { run_command }
 import ../main { with_game }
 
 const recordings = embed "recordings/"
+const readme: Str = embed "../../README.md"
 
 // Returns none for a line that the game printed.
 fn typed(line: Str) -> Str? { line.strip_prefix(">").map(rest => rest.trim_prefix(" ")) }
@@ -40,4 +41,12 @@ test "each recorded game plays as it was recorded" with scenarios {
   name = each(recordings.map(((file, _)) => file))
   (_, recording) = recordings.first_where(((file, _)) => file == name) else panic("it's listed")
   check_session((recording.utf8() else panic("a recording is text")).lines()[1..])
+}
+
+test "the README's example runs as shown" with scenarios {
+  lines = readme.lines()
+  example = lines[(lines.find_where(line => line.starts_with("    $ ")) else panic("it has one"))..]
+  end = example.find_where(line => not line.is_empty() and not line.starts_with("    "))
+    else panic("text follows it")
+  check_session(example[..end - 1].map(line => line.trim_prefix("    ")))
 }

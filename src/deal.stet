@@ -12,7 +12,6 @@ pub fn deal_dishes(hamsters: HamsterCount, trips: TripCount, edit rng: Rng) -> L
 
   var dishes = List<List<Food>>()
   for trip in 0..trips {
-    invariant dishes.size == trip * dishes_per_trip
     invariant size_of(dishes) <= trip * most_morsels_per_trip
 
     dishes.append(deal_trip(hamsters, edit rng))

@@ -33,6 +33,8 @@ pub fn best_tuck(cheeks: Cheeks, offered: [Food]) -> Tuck? {
   var tucks = List<Tuck>()
   for at, food in offered {
     invariant every tuck in tucks { is_considered(tuck, cheeks, offered) }
+
+    // No tuck of a morsel that's been seen is missing, so the best of the list is the best of all.
     invariant every seen in offered[..at] {
       is_listed(tucks, cheeks, seen, :left) and is_listed(tucks, cheeks, seen, :right)
     }

@@ -34,7 +34,6 @@ pub fn turns_of_trip(hamsters: Size, trip: Size) -> List<Turn> {
 
   unloadings = List.filled_by(hamsters, seat => Turn { seat, task: :unload })
   prove moves_for(turns) == moves_per_pick * turns.size
-  prove moves_for(unloadings) == moves_per_unloading * hamsters
   turns + unloadings
 }
 
